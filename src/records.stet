@@ -1,0 +1,102 @@
+// Sets of record numbers, kept as lists in rising order.
+
+pub type Record = u64
+
+// Each record is greater than all of those before it, so none is repeated.
+pub spec fn rises(records: [Record]) -> Bool {
+  every i in 0..records.size {
+    every j in i + 1..records.size { records[i] < records[j] }
+  }
+}
+
+// Returns the records that are in either list.
+pub fn union(a: [Record], b: [Record]) -> List<Record> {
+  claim if rises(a) and rises(b) { rises(result) }
+  claim every record: Record { result.has(record) == (a.has(record) or b.has(record)) }
+
+  var out = List<Record>(), i = 0, j = 0
+  while i < a.size or j < b.size {
+    invariant 0 <= i <= a.size and 0 <= j <= b.size
+    invariant every record: Record {
+      out.has(record) == (a[..i].has(record) or b[..j].has(record))
+    }
+
+    invariant if rises(a) and rises(b) {
+      rises(out) and every done in out {
+        (i == a.size or done < a[i]) and (j == b.size or done < b[j])
+      }
+    }
+
+    if j == b.size or (i < a.size and a[i] < b[j]) {
+      out.push(a[i])
+      i += 1
+    } else {
+      if i < a.size and a[i] == b[j] { i += 1 }
+      out.push(b[j])
+      j += 1
+    }
+  }
+
+  out
+}
+
+// Returns the records that are in both lists.
+pub fn intersection(a: [Record], b: [Record]) -> List<Record> {
+  claim if rises(a) { rises(result) }
+  claim if rises(a) and rises(b) {
+    every record: Record { result.has(record) == (a.has(record) and b.has(record)) }
+  }
+
+  select(a, b, in_other: true)
+}
+
+// Returns the records of `a` that aren't in `b`.
+pub fn difference(a: [Record], b: [Record]) -> List<Record> {
+  claim if rises(a) { rises(result) }
+  claim if rises(a) and rises(b) {
+    every record: Record { result.has(record) == (a.has(record) and not b.has(record)) }
+  }
+
+  select(a, b, in_other: false)
+}
+
+// Returns those of `records` that are in `other`, or else those that aren't.
+fn select(records: [Record], other: [Record], in_other: Bool) -> List<Record> {
+  claim if rises(records) { rises(result) }
+  claim if rises(records) and rises(other) {
+    every record: Record {
+      result.has(record) == (records.has(record) and other.has(record) == in_other)
+    }
+  }
+
+  var out = List<Record>(), at = 0
+  for i, record in records {
+    invariant 0 <= at <= other.size
+    invariant if rises(records) {
+      rises(out) and every done in out { i == records.size or done < records[i] }
+    }
+
+    invariant if rises(records) and i < records.size {
+      every k in 0..at { other[k] < records[i] }
+    }
+
+    invariant if rises(records) and rises(other) {
+      every each: Record {
+        out.has(each) == (records[..i].has(each) and other.has(each) == in_other)
+      }
+    }
+
+    while at < other.size and other[at] < record {
+      invariant 0 <= at <= other.size
+      invariant if rises(records) {
+        every k in 0..at { other[k] < record }
+      }
+
+      at += 1
+    }
+
+    if (at < other.size and other[at] == record) == in_other { out.push(record) }
+  }
+
+  out
+}
