@@ -1,0 +1,52 @@
+// The layout that every page has:
+//
+//     bytes 0-3  a CRC-32C of the page's number and of the rest of the page
+//     bytes 4-5  its kind
+//     bytes 6-7  the size of its payload
+//     bytes 8-   the payload, and then zeros
+//
+// The checksum covers the number, so a sound page that's in the wrong place counts as damaged.
+import crc
+
+pub const page_size = 4096
+const head_size = 8
+pub const capacity = page_size - head_size
+
+pub type PageNumber = u32
+
+// A kind is saved as its position here, so add new ones at the end.
+pub type Kind = header | free | pending | branch | tag_leaf | record_leaf | packed
+
+pub type Damaged = page(PageNumber) | journal
+
+pub Damaged is Shown {
+  fn text(self) -> LogLine {
+    match self {
+      :page(number) => "the index is damaged at page {number}"
+      :journal => "the index's journal is damaged"
+    }
+  }
+}
+
+fn checksum(number: PageNumber, page: [u8]) -> u32 {
+  crc.crc32c(crc.crc32c(0, number.le_bytes()), page[4..])
+}
+
+// Returns the whole page that holds this payload.
+pub fn seal(number: PageNumber, kind: Kind, payload: [u8]) -> List<u8> {
+  require payload.size <= capacity
+
+  var page = List.filled(page_size, u8(0))
+  page.store_le16(4, u16(Int(kind)))
+  page.store_le16(6, u16(payload.size))
+  page[head_size..head_size + payload.size].copy_from(payload)
+  page.store_le32(0, checksum(number, page))
+  page
+}
+
+// Returns the page's payload, or none unless it's a sound page with this number and kind.
+pub fn unseal(number: PageNumber, kind: Kind, page: [u8]) -> [u8]? {
+  if page.size != page_size or page.load_le32(0) != checksum(number, page) { return none }
+  if Int(page.load_le16(4)) != Int(kind) { return none }
+  page.slice(head_size, head_size + Int(page.load_le16(6)))
+}
