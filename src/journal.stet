@@ -1,0 +1,84 @@
+// Changes pages in place, all or nothing. The new pages are saved whole in a journal, then written
+// over the old ones, and the journal is removed once they're durable.
+//
+// A journal only gets its name when it's complete. So one that exists always counts, and one that
+// fails its checksum is damage, and never a write that was cut short.
+import bytes { Bytes }
+import crc
+import io
+import ./pages { Damaged, PageNumber, page_size }
+
+pub data Journal {
+  old_page_count: PageNumber,
+  new_pages: Map<PageNumber, List<u8>>,  // This has every page that's past the old ones.
+}
+
+Journal is Bytes { is_saved = true }
+
+// The change was saved and searches see it, but its pages aren't all in place yet.
+pub data Unfinished { cause: io.Error }
+
+pub Unfinished is Shown {
+  fn text(self) -> LogLine {
+    "the change is saved in the journal, but couldn't be put in place: {@cause}"
+  }
+}
+
+pub fn path_in(folder: Path) -> Path { "{folder}/journal" }
+
+// Returns the journal of a change that was interrupted, if there is one.
+pub fn load(folder: Path) -> Journal? {
+  claim if succeeds and result is not none { io.sync_parent returned _ }
+
+  saved = io.read(path_in(folder)) catch io.Error { reason: :missing, .. } { return none }
+  if saved.size < 4 or saved.load_le32(0) != crc.crc32c(0, saved[4..]) { fail Damaged.journal }
+  journal = bytes.try_decode<Journal>(saved[4..]) else fail Damaged.journal
+
+  // Its writer may have been killed before the name was durable.
+  io.sync_parent(path_in(folder))
+  journal
+}
+
+// Makes the change to `file`. The caller holds the exclusive lock, and has called `recover`.
+pub fn Journal.commit(self, folder: Path, file: io.File) {
+  claim before io.File.write_at(_, _, _) { io.save returned _ }
+  claim before io.File.resize(_, _) { io.save returned _ }
+  claim if succeeds { io.save returned _ and io.File.sync returned _ }
+
+  io.save(path_in(folder), @encode())
+  @put_in_place(folder, file) catch cause { fail Unfinished { cause } }
+}
+
+// Finishes a change that was interrupted. The caller holds the exclusive lock.
+pub fn recover(folder: Path, file: io.File) {
+  claim before io.File.write_at(_, _, _) { io.sync_parent returned _ }
+  claim before io.File.resize(_, _) { io.sync_parent returned _ }
+
+  if load(folder) is some(journal) { journal.put_in_place(folder, file) }
+}
+
+fn Journal.encode(self) -> List<u8> {
+  var out = List.filled(4, u8(0))
+  bytes.encode_to(self, edit out)
+  out.store_le32(0, crc.crc32c(0, out[4..]))
+  out
+}
+
+// This can be repeated any number of times.
+fn Journal.put_in_place(self, folder: Path, file: io.File) {
+  claim before io.remove(_, _) { io.File.sync returned _ and io.File.write_at never failed }
+  claim before io.File.write_at(_, _, _) { io.File.sync never called }
+
+  // Blocks that were added before a failed sync may never reach the disk, even if they're written
+  // again. Cutting them off makes the file system start them afresh.
+  file.resize(Int(@old_page_count) * page_size)
+  for number in @new_pages.keys().sorted() {
+    file.write_at(Int(number) * page_size, @new_pages[number])
+  }
+
+  file.sync()
+
+  // If a power cut brings the journal back, it's harmless to repeat. No page changes again until
+  // the next journal has durably taken its name.
+  io.remove(path_in(folder), durable: false)
+}

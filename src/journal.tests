@@ -1,0 +1,60 @@
+import system { FakeDisk }
+
+with Fs, Disk, FileInfo, FileControl = FakeDisk.new()
+
+fn page_of(byte: u8) -> List<u8> { List.filled(page_size, byte) }
+
+const old_file = page_of(1) + page_of(2)
+const new_file = page_of(1) + page_of(3) + page_of(4)
+
+fn make_old_file() {
+  io.make_folders("index")
+  io.save("index/pages", old_file)
+}
+
+fn open_file() -> io.File { io.open_to_write("index/pages", create: false) }
+
+fn commit_change() {
+  new_pages = Map.of_pairs([(PageNumber(2), page_of(4)), (PageNumber(1), page_of(3))])
+  Journal { old_page_count: 2, new_pages }.commit("index", open_file())
+}
+
+test "a commit changes the file, and leaves no journal" {
+  make_old_file()
+  commit_change()
+  expect io.read("index/pages") == new_file
+  expect io.list_names("index") == ["pages"]
+}
+
+test "after a power cut at any point, recovery gives the old file or the new one" {
+  make_old_file()
+  Disk.power_loss_after = each(0..20)
+  var is_done = true
+  commit_change() catch _ { is_done = false }
+  Disk.restart(each(0..10))
+
+  recover("index", open_file())
+  contents = io.read("index/pages")
+  expect contents == new_file or (not is_done and contents == old_file)
+}
+
+test "a change whose pages fail to sync is finished by the next run" {
+  make_old_file()
+  Disk.syncs_before_failure = 2
+  expect commit_change() fails Unfinished { .. }
+  Disk.syncs_before_failure = none
+
+  recover("index", open_file())
+  Disk.restart(each(0..10))
+  expect io.read("index/pages") == new_file
+}
+
+test "a damaged journal is reported, and isn't applied" {
+  make_old_file()
+  var saved = Journal { old_page_count: 1, new_pages: Map() }.encode()
+  saved[each(0, saved.size - 1)] ^= 1
+  io.save("index/journal", saved)
+
+  expect recover("index", open_file()) fails Damaged.journal
+  expect io.read("index/pages") == old_file
+}
