@@ -1,0 +1,181 @@
+// An index's file of pages, locked for one command. Changes stay in memory until `commit`.
+//
+// Page 0 is the header, and page 1 is the pending area. The rest are handed out as they're needed.
+// Each free page holds the number of the next one, or 0 at the end.
+import io
+import ./journal { Journal }
+import ./pages { Damaged, Kind, PageNumber, page_size }
+
+const header_page: PageNumber = 0
+pub const pending_page: PageNumber = 1
+pub const fixed_pages = [header_page, pending_page]
+const signature = "tagindex 1\n"
+
+// The top of a tree. At height 0 it's a leaf.
+pub data Root { page: PageNumber, height: u8 }
+
+data Header { page_count: PageNumber = 2, first_free: PageNumber = 0, directory: Root? = none }
+
+pub type Access = search | change
+
+pub data NoIndex {}
+
+pub NoIndex is Shown {
+  fn text(self) -> LogLine { "there's no index there (make one with `init`)" }
+}
+
+pub type Pager {
+  folder: Path,
+  file: io.File,
+  access: Access,
+  saved_header: Header,
+  header: Header,
+  new_pages: Map<PageNumber, List<u8>>,  // These are read in place of the file's.
+  freed: List<PageNumber> = [],          // These only join the free list at the commit.
+}
+
+fn Header.encode(self) -> List<u8> {
+  var out = copy signature.bytes
+  out.put_le32(@page_count)
+  out.put_le32(@first_free)
+  if @directory is some(root) {
+    out.put_le32(root.page)
+    out.push(root.height)
+  }
+
+  out
+}
+
+fn decode_header(payload: [u8]) -> Header? {
+  fields = try payload.strip_prefix(signature)
+  var header = Header { page_count: try fields.le32(0), first_free: try fields.le32(4) }
+  if fields.size > 8 {
+    header.directory = Root { page: try fields.le32(8), height: try fields.get(12) }
+  }
+
+  header
+}
+
+fn path_in(folder: Path) -> Path { "{folder}/pages" }
+
+// Makes an empty index, or else makes sure of the one that's there.
+pub fn create(folder: Path) {
+  io.make_folders(folder)
+  turn = io.lock("{folder}/")
+  if io.exists(path_in(folder)) {
+    io.sync_parent(path_in(folder))  // Its maker may have been killed before the name was durable.
+    _ = take turn
+    _ = open(folder, :search)
+  } else {
+    // A journal that has lost its pages would be applied to the new ones.
+    if io.exists(journal.path_in(folder)) { fail Damaged.journal }
+    header = pages.seal(header_page, :header, Header {}.encode())
+    io.save(path_in(folder), header + pages.seal(pending_page, :pending, []))
+  }
+}
+
+// Searches share the file's lock, and a change has it alone. Everyone waits for it while holding
+// the folder's, so that a stream of searches can't keep a change out.
+fn open_locked(folder: Path, access: Access) -> io.File {
+  _turn = io.lock("{folder}/")
+  file = match access {
+    :search => io.open(path_in(folder))
+    :change => io.open_to_write(path_in(folder), create: false)
+  }
+
+  file.lock(shared: access is :search)
+  file
+}
+
+// If a commit was interrupted, a change first finishes it. A search reads through its journal
+// instead, and so never has to write.
+pub fn open(folder: Path, access: Access) -> Pager {
+  file = open_locked(folder, access) catch io.Error { reason: :missing, .. } { fail NoIndex {} }
+  var new_pages = Map<PageNumber, List<u8>>()
+  match access {
+    :change => journal.recover(folder, file)
+    :search => if journal.load(folder) is some(unfinished) { new_pages = unfinished.new_pages }
+  }
+
+  var pager = Pager { folder, file, access, saved_header: Header {}, header: Header {}, new_pages }
+  pager.header = pager.load(header_page, :header, decode_header)
+  pager.saved_header = pager.header
+  pager
+}
+
+pub fn Pager.page_count(self) -> PageNumber { @header.page_count }
+pub fn Pager.directory(self) -> Root? { @header.directory }
+pub fn Pager.set_directory(edit self, root: Root?) { @header.directory = root }
+
+// Reads a page. It counts as damaged if `decode` refuses its payload.
+pub fn Pager.load<T: Owned>(self, number: PageNumber, kind: Kind, decode: fn([u8]) -> T?) -> T {
+  if number >= @header.page_count { fail Damaged.page(number) }
+  page: List<u8> = if @new_pages.get(number) is some(changed) {
+    changed
+  } else {
+    @file.read_exact(Int(number) * page_size, page_size) else fail Damaged.page(number)
+  }
+
+  payload = pages.unseal(number, kind, page) else fail Damaged.page(number)
+  decode(payload) else fail Damaged.page(number)
+}
+
+pub fn Pager.write(edit self, number: PageNumber, kind: Kind, payload: [u8]) {
+  @new_pages[number] = pages.seal(number, kind, payload)
+}
+
+// Writes to an unused page, and returns its number. The page that was freed last is used first, so
+// freeing a page and adding its new version changes it in place.
+pub fn Pager.add(edit self, kind: Kind, payload: [u8]) -> PageNumber {
+  number = @freed.pop() else @allocate()
+  @write(number, kind, payload)
+  number
+}
+
+pub fn Pager.free(edit self, number: PageNumber) { @freed.push(number) }
+
+fn Pager.allocate(edit self) -> PageNumber {
+  if @header.first_free != 0 {
+    return replace(edit @header.first_free, @next_free(@header.first_free))
+  }
+
+  count = @header.page_count.checked_add(1) else fail @file.error(:too_large)
+  replace(edit @header.page_count, count)
+}
+
+fn Pager.next_free(self, number: PageNumber) -> PageNumber {
+  @load(number, :free, payload => payload.le32(0))
+}
+
+// Returns the pages that were free at the last commit, and haven't been used since.
+pub fn Pager.free_pages(self) -> List<PageNumber> {
+  var found = Set<PageNumber>(), number = @header.first_free
+  while number != 0 {
+    if found.has(number) { fail Damaged.page(number) }
+    found.add(number)
+    number = @next_free(number)
+  }
+
+  found.keys()
+}
+
+// Saves every change, or none, and gives up the lock.
+pub fn Pager.commit(take self) {
+  require @access is :change
+
+  var pager = take self
+  while pager.freed.pop() is some(number) {
+    pager.write(number, :free, pager.header.first_free.le_bytes())
+    pager.header.first_free = number
+  }
+
+  if pager.header != pager.saved_header { pager.write(header_page, :header, pager.header.encode()) }
+  if pager.new_pages.is_empty() { return }
+
+  change = Journal {
+    old_page_count: pager.saved_header.page_count,
+    new_pages: take pager.new_pages,
+  }
+
+  change.commit(pager.folder, pager.file)
+}
