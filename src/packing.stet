@@ -54,6 +54,9 @@ pub fn put_field(edit out: List<u8>, field: [u8]) {
   out.extend(field)
 }
 
+// Returns how many bytes `put_field` writes for a field of this size.
+pub fn field_size(size: Size) -> Int { gap_size(0, u64(size)) + size }
+
 // Reads what `put_field` wrote at `at`, and moves `at` past it.
 pub fn read_field(bytes: [u8], edit at: Int) -> [u8]? {
   size = try leb128.read(bytes, edit at)

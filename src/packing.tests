@@ -33,6 +33,7 @@ test "a repeat, a gap that's cut short and a number past 64 bits are refused" {
 test "a field reads back, unless it's cut short" (field: List<u8>) {
   var bytes = List<u8>(), at = 0
   put_field(edit bytes, field)
+  expect bytes.size == field_size(field.size)
   expect read_field(bytes, edit at) == field[..] and at == bytes.size
   at = 0
   expect read_field(bytes[..bytes.size - 1], edit at) is none
