@@ -1,0 +1,85 @@
+// What a run of changes does to one tag's records. A search and a drain both go through `apply`.
+import ./records { Record, difference, intersection, rises, union }
+
+pub data Change { record: Record, is_add: Bool }
+
+pub type Delta { pub readonly added: List<Record> = [], pub readonly removed: List<Record> = [] }
+  claim rises(@added) and rises(@removed)
+
+// Whether the record has the tag after these changes, given whether it had it before.
+pub spec fn Delta.leaves_tagged(self, record: Record, was_tagged: Bool) -> Bool {
+  @added.has(record) or (was_tagged and not @removed.has(record))
+}
+
+// The lists may be in any order, and have repeats. A record that's in both is added.
+pub fn Delta.new(take added: List<Record>, take removed: List<Record>) -> Delta {
+  claim every record: Record { result.added.has(record) == (old added).has(record) }
+  claim every record: Record { result.removed.has(record) == (old removed).has(record) }
+
+  added.sort()
+  added.dedup()
+  removed.sort()
+  removed.dedup()
+  Delta { added, removed }
+}
+
+// The last change to each record is the one that counts.
+pub fn Delta.of(take changes: List<Change>) -> Delta {
+  changes.sort_by(change => change.record)
+  var added = List<Record>(), removed = List<Record>()
+  for at, change in changes {
+    if changes.get(at + 1)?.record == change.record { continue }
+    if change.is_add { added.push(change.record) } else { removed.push(change.record) }
+  }
+
+  Delta.new(added, removed)
+}
+
+pub fn Delta.apply(self, stored: [Record]) -> List<Record> {
+  claim if rises(stored) { rises(result) }
+  claim if rises(stored) {
+    every record: Record {
+      result.has(record) == @leaves_tagged(record, stored.has(record))
+    }
+  }
+
+  union(difference(stored, @removed), @added)
+}
+
+// Returns the candidates that have the tag. `stored` only needs the records that are candidates.
+pub fn Delta.narrow(self, candidates: [Record], stored: [Record]) -> List<Record> {
+  claim if rises(candidates) { rises(result) }
+  claim if rises(candidates) and rises(stored) {
+    every record: Record {
+      result.has(record) == (candidates.has(record) and @leaves_tagged(record, stored.has(record)))
+    }
+  }
+
+  intersection(candidates, @apply(stored))
+}
+
+// Returns one delta that does what this one and then `later` do.
+pub fn Delta.followed_by(self, later: Delta) -> Delta {
+  claim every record: Record, was_tagged: Bool {
+    result.leaves_tagged(record, was_tagged)
+      == later.leaves_tagged(record, @leaves_tagged(record, was_tagged))
+  }
+
+  Delta {
+    added: later.apply(@added),
+    removed: union(difference(@removed, later.added), later.removed),
+  }
+}
+
+// A tag ends up with the same list whether or not there's a drain between two runs of changes.
+pub proof fn drains_dont_show(stored: [Record], earlier: Delta, later: Delta) {
+  require rises(stored)
+
+  claim later.apply(earlier.apply(stored)) == earlier.followed_by(later).apply(stored)
+
+  same_members_sorted(
+    later.apply(earlier.apply(stored)),
+    earlier.followed_by(later).apply(stored),
+    (a, b) => a < b,
+  )
+}
