@@ -66,7 +66,7 @@ fn count_at(bytes: [u8], start: Int) -> Size? {
 // Returns the records, and the pages that the list has to itself.
 pub fn Stored.read_all(self, file: Pager) -> Contents<Record> {
   contents: Contents<Record> = match self {
-    :inline(list) => Contents { items: list, pages: [] }
+    :inline(list) => Contents { items: copy list, pages: [] }
     :page(_, number) => Contents {
       items: file.load(number, :packed, packing.unpack),
       pages: [number],
