@@ -1,5 +1,5 @@
 // These tests run the real main on a simulated machine.
-import server/scenarios { CommandResult, run_command, start_command }
+import server/scenarios { CommandResult, read_file_bytes, run_command, start_command }
 
 // Runs a scene on a machine that has an empty index in the folder "idx".
 fn with_index(scene: fn()) {
@@ -41,6 +41,38 @@ test "tags are added, removed and intersected" with scenarios {
     change("remove unknown 3")
     expect output_of("find red 'très grand'") == "7\n"
     expect output_of("find red unknown") == "" and output_of("find Red") == ""
+  })
+}
+
+fn pages_file() -> List<u8> { read_file_bytes("idx/pages") else panic("there's no index") }
+
+test "a small change only touches the pending page, and a drain doesn't show" with scenarios {
+  with_index(() => {
+    change("add big -", lines(1, 9000))
+    before = pages_file()
+    change("remove big 2")
+    change("add big 9001")
+    change("add new 1 2 9001")
+    expect pages_file()[..4096] == before[..4096] and pages_file()[8192..] == before[8192..]
+
+    for _ in 0..2 {
+      expect output_of("find big new") == "1\n9001\n"
+      expect output_of("find big") == "1\n" + lines(3, 9001)
+      change("drain")
+    }
+
+    expect pages_file()[4096..8192] == before[4096..8192] and pages_file()[8192..] != before[8192..]
+  })
+}
+
+test "a change that overfills the pending area still comes after what was waiting" with scenarios {
+  with_index(() => {
+    change("add a 5 20000")
+    change("remove b 5")
+    change("remove a -", lines(1, 9000))
+    change("remove b 6")
+    change("add b -", lines(1, 9000))
+    expect output_of("find a") == "20000\n" and output_of("find b") == lines(1, 9000)
   })
 }
 

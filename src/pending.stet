@@ -1,0 +1,71 @@
+// The pending area: changes that are saved but not yet in place. It's a single page, so a small
+// change only writes that one, and a search only reads one more.
+import ./deltas { Delta }
+import ./packing
+import ./pager { Pager, pending_page }
+import ./pages
+import ./records { Record }
+import ./tags { Tag }
+
+pub type Pending { pub readonly deltas: Map<Tag, Delta> = Map() }
+
+pub fn Pending.empty() -> Pending { Pending {} }
+
+pub fn Pending.delta_of(self, tag: Tag) -> Delta { @deltas.get(tag) else Delta.new([], []) }
+
+spec fn Pending.leaves_tagged(self, tag: Tag, record: Record, was_tagged: Bool) -> Bool {
+  if @deltas.get(tag) is some(delta) { delta.leaves_tagged(record, was_tagged) } else { was_tagged }
+}
+
+// Adds changes that come after those that are waiting.
+pub fn Pending.add(edit self, tag: Tag, take later: Delta) {
+  claim every record: Record, was_tagged: Bool {
+    @leaves_tagged(tag, record, was_tagged)
+      == (old later).leaves_tagged(record, (old self).leaves_tagged(tag, record, was_tagged))
+  }
+
+  claim every other: Tag {
+    other == tag or @deltas.get(other) == (old @deltas).get(other)
+  }
+
+  if later.added.is_empty() and later.removed.is_empty() { return }
+  @deltas[tag] = if @deltas.get(tag) is some(earlier) { earlier.followed_by(later) } else { later }
+}
+
+pub fn load(file: Pager) -> Pending { file.load(pending_page, :pending, decode) }
+
+// Returns false, and writes nothing, if the changes don't fit.
+pub fn Pending.save(self, edit file: Pager) -> Bool {
+  payload = @encode() else return false
+  file.write(pending_page, :pending, payload)
+  true
+}
+
+pub fn clear(edit file: Pager) { file.write(pending_page, :pending, []) }
+
+// Returns none if the changes don't fit.
+fn Pending.encode(self) -> List<u8>? {
+  claim if result is some(payload) { payload.size <= 4088 }
+
+  var out = List<u8>()
+  for tag, delta in @deltas {
+    packing.put_field(edit out, tag)
+    packing.put_field(edit out, packing.pack(delta.added))
+    packing.put_field(edit out, packing.pack(delta.removed))
+    if out.size > pages.capacity { return none }
+  }
+
+  out
+}
+
+fn decode(payload: [u8]) -> Pending? {
+  var pending = Pending {}, at = 0
+  while at < payload.size {
+    tag = try tags.parse(try packing.read_field(payload, edit at))
+    added = try packing.unpack(try packing.read_field(payload, edit at))
+    removed = try packing.unpack(try packing.read_field(payload, edit at))
+    pending.deltas[tag] = Delta.new(added, removed)
+  }
+
+  pending
+}
