@@ -1,9 +1,10 @@
 // What the commands do to an index. Each call takes the lock, and has given it up when it returns.
 import ./deltas { Delta }
-import ./directory
+import ./directory { Entry }
 import ./pager { Pager }
 import ./pending { Pending }
 import ./records { Record }
+import ./report { TagReport }
 import ./tags { Tag }
 
 // Makes all of the changes, or none. They wait in the pending area, unless they would overfill it.
@@ -39,7 +40,7 @@ pub fn find(folder: Path, wanted: [Tag]) -> List<Record> {
 
   file = pager.open(folder, :search)
   waiting = pending.load(file)
-  var entries = directory.look_up(file, Set.of(wanted).keys().sorted())
+  var entries = directory.look_up(file, in_order(wanted))
 
   // Only the shortest list is read whole. The others are asked about what's left of it.
   entries.sort_by(entry => entry.list.count())
@@ -49,4 +50,38 @@ pub fn find(folder: Path, wanted: [Tag]) -> List<Record> {
   }
 
   found
+}
+
+fn in_order(wanted: [Tag]) -> List<Tag> { Set.of(wanted).keys().sorted() }
+
+// Says how the tags are stored. With none, it reports on every tag that's stored or pending.
+pub fn show(folder: Path, wanted: [Tag]) -> List<TagReport> {
+  file = pager.open(folder, :search)
+  waiting = pending.load(file)
+  entries = if wanted.is_empty() {
+    all_entries(file, waiting)
+  } else {
+    directory.look_up(file, in_order(wanted))
+  }
+
+  entries.map(entry => {
+    delta = waiting.delta_of(entry.tag)
+    TagReport {
+      tag: entry.tag,
+      list: entry.list,
+      page_count: entry.list.read_all(file).pages.size,
+      pending_adds: delta.added.size,
+      pending_removals: delta.removed.size,
+    }
+  })
+}
+
+fn all_entries(file: Pager, waiting: Pending) -> List<Entry> {
+  var entries = directory.read_all(file).items
+  for entry in directory.look_up(file, waiting.deltas.keys().sorted()) {
+    if entry.list.count() == 0 { entries.push(entry) }
+  }
+
+  entries.sort_by(entry => entry.tag[..])
+  entries
 }

@@ -20,6 +20,7 @@ type Command =
   | add(tag: Text, records: Words)     // tag some records; - reads them from standard input
   | remove(tag: Text, records: Words)  // take a tag off some records, given as for add
   | find(tags: Words)                  // list the records that have all of the tags
+  | show(tags: List<Text>)             // say how these tags are stored, or else all of them
   | drain                              // move the pending changes into place
 
 type Words = List<Text> where it.size > 0
@@ -34,6 +35,10 @@ fn run(folder: Path, command: Command) {
     :add(tag, words) => change_tag(folder, tag_of(tag), Delta.new(records_of(words), []))
     :remove(tag, words) => change_tag(folder, tag_of(tag), Delta.new([], records_of(words)))
     :find(words) => print_records(index.find(folder, words.map(tag_of)))
+    :show(words) => {
+      reports = index.show(folder, words.map(tag_of))
+      io.with_stdout(add => for report in reports { add(report.line()) })
+    }
     :drain => index.drain(folder)
   }
 }

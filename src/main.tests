@@ -76,6 +76,30 @@ test "a change that overfills the pending area still comes after what was waitin
   })
 }
 
+test "show says how each tag is stored, and what's pending" with scenarios {
+  with_index(() => {
+    expect output_of("show") == ""
+    change("add many -", lines(1, 500))
+    change("add few 1 2 3")
+    change("add one 1")
+    change("add most -", lines(1, 9000))
+    change("add new 4 5")
+    change("remove one 1")
+    change("add empty -")
+    expect output_of("show").lines() == [
+      "few: inline, 3 records",
+      "many: packed page, 500 records",
+      "most: tree, 9000 records, 4 pages, 2 levels",
+      "new: nothing stored; pending +2 -0",
+      "one: inline, 1 record; pending +0 -1",
+    ]
+
+    change("drain")
+    expect output_of("show one new") == "new: inline, 2 records\none: nothing stored\n"
+    expect not output_of("show").contains("one")
+  })
+}
+
 const bad_record = "a record is a whole number from 0 to 18446744073709551615"
 const bad_tag = "a tag is 1 to 1,000 bytes of UTF-8, with no control characters"
 
