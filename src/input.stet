@@ -1,11 +1,34 @@
-// Reads tags and record numbers as the user writes them.
+// Reads tags, record numbers and batches as the user writes them.
+import ./deltas { Change, Delta }
 import ./records { Record }
 import ./tags { Tag }
 
 pub table Problem | message: LogLine {
   bad_tag         | "a tag is 1 to 1,000 bytes of UTF-8, with no control characters"
   bad_record      | "a record is a whole number from 0 to 18446744073709551615"
+  bad_change      | "expected +RECORD TAG or -RECORD TAG"
 }
 
 pub fn parse_tag(bytes: [u8]) -> Tag { tags.parse(bytes) else fail Problem.bad_tag }
 pub fn parse_record(digits: [u8]) -> Record { digits.to_u64() else fail Problem.bad_record }
+
+// Changes to any number of tags. Each tag's are in the order that they were given.
+pub type Batch { changes: Map<Tag, List<Change>> }
+
+pub fn Batch.new() -> Batch { Batch { changes: Map() } }
+
+// Reads a line such as "+7 red" or "-12 dark blue".
+pub fn Batch.add_line(edit self, line: [u8]) {
+  if line.is_empty() { return }
+  (head, some(rest)) = line.cut(' ') else fail Problem.bad_change
+  if not (head.starts_with("+") or head.starts_with("-")) { fail Problem.bad_change }
+
+  change = Change { record: parse_record(head[1..]), is_add: head.starts_with("+") }
+  @changes.get_or_insert(parse_tag(rest), []).push(change)
+}
+
+pub fn Batch.into_deltas(take self) -> Map<Tag, Delta> {
+  var by_tag = Map<Tag, Delta>()
+  for tag, changes in take @changes { by_tag[tag] = Delta.of(changes) }
+  by_tag
+}

@@ -16,12 +16,13 @@ import ./tags { Tag }
 data Options { index: cli.File, command: Command }
 
 type Command =
-  | init                               // make an empty index, unless there is one
-  | add(tag: Text, records: Words)     // tag some records; - reads them from standard input
+  | init  // make an empty index, unless there is one
+  | add(tag: Text, records: Words)  // tag some records; - reads them from standard input
   | remove(tag: Text, records: Words)  // take a tag off some records, given as for add
-  | find(tags: Words)                  // list the records that have all of the tags
-  | show(tags: List<Text>)             // say how these tags are stored, or else all of them
-  | drain                              // move the pending changes into place
+  | batch  // make all the changes on standard input: +RECORD TAG or -RECORD TAG
+  | find(tags: Words)  // list the records that have all of the tags
+  | show(tags: List<Text>)  // say how these tags are stored, or else all of them
+  | drain  // move the pending changes into place
 
 type Words = List<Text> where it.size > 0
 
@@ -34,6 +35,11 @@ fn run(folder: Path, command: Command) {
     :init => pager.create(folder)
     :add(tag, words) => change_tag(folder, tag_of(tag), Delta.new(records_of(words), []))
     :remove(tag, words) => change_tag(folder, tag_of(tag), Delta.new([], records_of(words)))
+    :batch => {
+      var batch = input.Batch()
+      each_input_line(line => batch.add_line(line))
+      index.change(folder, batch.into_deltas())
+    }
     :find(words) => print_records(index.find(folder, words.map(tag_of)))
     :show(words) => {
       reports = index.show(folder, words.map(tag_of))

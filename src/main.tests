@@ -100,6 +100,14 @@ test "show says how each tag is stored, and what's pending" with scenarios {
   })
 }
 
+test "a batch changes several tags, and a record's last change counts" with scenarios {
+  with_index(() => {
+    change("add red 9")
+    change("batch", "+1 red\n+1 dark blue\n-1 red\n\n-2 red\n+2 red\r\n-9 red\n+2 dark blue")
+    expect output_of("find red") == "2\n" and output_of("find 'dark blue'") == "1\n2\n"
+  })
+}
+
 const bad_record = "a record is a whole number from 0 to 18446744073709551615"
 const bad_tag = "a tag is 1 to 1,000 bytes of UTF-8, with no control characters"
 
@@ -110,6 +118,13 @@ test "a command with any bad input changes nothing" with scenarios {
     }
 
     expect run_command("idx add a -", input: "1\n2x\n") == failure(2, "line 2: {bad_record}")
+    for line in ["1 a", "+1", " +1 a"] {
+      expect run_command("idx batch", input: "+1 a\n{line}")
+        == failure(2, "line 2: expected +RECORD TAG or -RECORD TAG")
+    }
+
+    expect run_command("idx batch", input: "+ a") == failure(2, "line 1: {bad_record}")
+    expect run_command("idx batch", input: "+1 ") == failure(2, "line 1: {bad_tag}")
     expect run_command("idx add '' 1") == failure(2, bad_tag)
     expect run_command("idx find {"a".repeat(1001)}") == failure(2, bad_tag)
     expect run_command("idx add a").exit_code == 2 and run_command("idx find").exit_code == 2
