@@ -3,6 +3,7 @@
 import cli
 import io
 import system
+import ./audit
 import ./deltas { Delta }
 import ./index
 import ./input { Problem }
@@ -23,6 +24,7 @@ type Command =
   | find(tags: Words)  // list the records that have all of the tags
   | show(tags: List<Text>)  // say how these tags are stored, or else all of them
   | drain  // move the pending changes into place
+  | check  // read the whole index, and report any damage
 
 type Words = List<Text> where it.size > 0
 
@@ -46,6 +48,7 @@ fn run(folder: Path, command: Command) {
       io.with_stdout(add => for report in reports { add(report.line()) })
     }
     :drain => index.drain(folder)
+    :check => Console.print(audit.check(folder).line())
   }
 }
 

@@ -1,5 +1,5 @@
 // These tests run the real main on a simulated machine.
-import server/scenarios { CommandResult, read_file_bytes, run_command, start_command }
+import server/scenarios { CommandResult, read_file_bytes, run_command, start_command, write_file }
 
 // Runs a scene on a machine that has an empty index in the folder "idx".
 fn with_index(scene: fn()) {
@@ -139,6 +139,35 @@ test "only init makes an index, and it keeps one that's there" with scenarios {
     change("add a 1")
     change("init")
     expect output_of("find a") == "1\n"
+  })
+}
+
+test "damage to any page is reported, and never gives a wrong answer" with scenarios {
+  with_index(() => {
+    change("add few 1 2 3")
+    change("add many -", lines(1, 100))
+    change("add gone -", lines(1, 100))
+    change("add most -", lines(1, 5000))
+    change("remove gone -", lines(1, 100))
+    change("drain")
+    change("remove most 2")
+    expect output_of("check") == "ok: stored tags 3, pending changes 1, pages 8, free pages 1\n"
+
+    sound = pages_file()
+    for page in 0..8 {
+      var flipped = copy sound
+      flipped[page * 4096 + 9] ^= 4
+      for damaged in [flipped, sound[..page * 4096].list()] {
+        write_file("idx/pages", damaged)
+        expect run_command("idx check").exit_code == 3
+        result = run_command("idx find few many most")
+        expect result == CommandResult { stdout: "1\n3\n" }
+          or (result.exit_code == 3 and result.stdout == "")
+      }
+
+      write_file("idx/pages", flipped)
+      expect run_command("idx check") == failure(3, "the index is damaged at page {page}")
+    }
   })
 }
 
