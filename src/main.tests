@@ -1,5 +1,8 @@
 // These tests run the real main on a simulated machine.
-import server/scenarios { CommandResult, read_file_bytes, run_command, start_command, write_file }
+import server/scenarios {
+  CommandResult, check_all_or_nothing, check_concurrent, power_loss, read_file_bytes, run_command,
+  start_command, write_file,
+}
 
 // Runs a scene on a machine that has an empty index in the folder "idx".
 fn with_index(scene: fn()) {
@@ -228,4 +231,87 @@ test "searches agree with plain sets after every step" (steps: Steps) with scena
 
     expect output_of("check").starts_with("ok")
   })
+}
+
+// Runs a scene on an index with a list in each form and a free page. Its next drain changes the
+// form of three lists, splits a leaf of a fourth and makes the file longer.
+fn with_busy_index(scene: fn()) {
+  with_index(() => {
+    change("add grows -", lines(1, 32))
+    change("add shrinks -", lines(1, 40))
+    change("add fills -", lines(1, 4000))
+    change("add gone -", lines(1, 40))
+    change("add large -", lines(1, 8100))
+    change("drain")
+    change("remove gone -", lines(1, 40))
+    change("drain")
+
+    change("add grows 33")
+    change("remove shrinks -", lines(5, 35))
+    change("add fills -", lines(4001, 4100))
+    change("add large -", lines(8101, 8200))
+    scene()
+  })
+}
+
+const searches: List<Text> = ["idx find grows shrinks", "idx find fills", "idx find large"]
+
+table Write | arguments: Str        | last_input: Int {
+  small     | "idx add grows 40 41" | 0
+  removal   | "idx remove large 7"  | 0
+  overflow  | "idx add shrinks -"   | 5000
+  drain     | "idx drain"           | 0
+}
+
+test "whatever fails, a change is made completely or not at all" with scenarios {
+  set_time_limit(120s)
+  write = each(Write.all)
+  with_busy_index(
+    () => check_all_or_nothing(
+      write.arguments,
+      input: lines(1, write.last_input),
+      reads: searches + ["idx show", "idx check"],
+    )
+  )
+}
+
+test "whatever fails, init can be run again" with scenarios {
+  scenarios.run(main, autostart: false, () => check_all_or_nothing("idx init", reads: [
+    "idx check",
+  ]))
+}
+
+test "whatever fails in a drain, searches give the same records" with scenarios {
+  set_time_limit(120s)
+  with_busy_index(() => {
+    before = searches.map(search => run_command(search))
+    simulate(() => { _ = run_command("idx drain") })
+    expect searches.map(search => run_command(search)) == before
+
+    change("drain")
+    power_loss()
+    expect searches.map(search => run_command(search)) == before
+    expect output_of("check").contains("pending changes 0,")
+  })
+}
+
+table Concurrent | arguments: Str {
+  add            | "idx add grows 2 36"
+  remove         | "idx remove grows 2 3"
+  drain          | "idx drain"
+  find           | "idx find grows shrinks fills large"
+  check          | "idx check"
+  init           | "idx init"
+}
+
+test "two commands at once act as if one ran after the other" with scenarios {
+  set_time_limit(120s)
+  (first, second) = (each(Concurrent.all), each(Concurrent.all))
+  with_busy_index(() => check_concurrent(first.arguments, second.arguments, reads: [
+    "idx find grows", "idx show",
+  ]))
+}
+
+test "two runs of init at once make one index" with scenarios {
+  scenarios.run(main, autostart: false, () => check_concurrent("idx init", "idx init"))
 }
