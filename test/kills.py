@@ -1,0 +1,72 @@
+#!/usr/bin/env python3
+"""Kills the built program, $PROGRAM, as it drains, while other runs search and add."""
+import os
+import random
+import subprocess
+import time
+from concurrent.futures import ThreadPoolExecutor
+from threading import Event
+
+COMMAND = [os.environ["PROGRAM"], "idx"]
+ROUNDS = 30
+
+
+def run(*arguments, stdin=""):
+    return subprocess.run(
+        COMMAND + list(arguments), input=stdin, text=True, stdout=subprocess.PIPE, check=True
+    ).stdout
+
+
+def lines(numbers):
+    return "".join(f"{number}\n" for number in sorted(numbers))
+
+
+def kill_drain(waits_for_journal):
+    drain = subprocess.Popen(COMMAND + ["drain"])
+    if waits_for_journal:
+        while drain.poll() is None and not os.path.exists("idx/journal"):
+            pass
+    else:
+        time.sleep(random.uniform(0, 0.02))
+    drain.kill()
+    assert drain.wait() in (0, -9)
+
+
+def keep_searching(expected, stop):
+    while not stop.is_set():
+        assert run("find", "large") == expected, "a search differed during a drain"
+
+
+random.seed(1)
+large = {random.getrandbits(62) for _ in range(100_000)}
+run("init")
+run("add", "large", "-", stdin=lines(large))
+
+journals_left = 0
+with ThreadPoolExecutor(4) as pool:
+    for turn in range(ROUNDS):
+        # These fit in the pending area, and are spread over most of the tree's leaves.
+        added = {random.getrandbits(62) for _ in range(200)}
+        removed = set(random.sample(list(large), 200))
+        run("batch", stdin="".join([f"+{n} large\n" for n in added] + [f"-{n} large\n" for n in removed]))
+        large = (large | added) - removed
+        expected = lines(large)
+
+        stop = Event()
+        searchers = [pool.submit(keep_searching, expected, stop) for _ in range(2)]
+        try:
+            kill_drain(waits_for_journal=turn % 2 == 0)
+            journals_left += os.path.exists("idx/journal")
+            assert run("find", "large") == expected, "a search differed after a kill"
+            run("check")
+            run("drain")
+        finally:
+            stop.set()
+        for searcher in searchers:
+            searcher.result()
+
+    list(pool.map(lambda number: run("add", "shared", str(number)), range(100)))
+
+assert run("find", "shared") == lines(range(100)), "a change was lost to another"
+assert run("find", "large") == lines(large)
+print(f"{journals_left} of {ROUNDS} kills left a journal;", run("check"), end="")

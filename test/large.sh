@@ -1,0 +1,43 @@
+#!/bin/sh
+# Runs the built program, $PROGRAM, on tags with three million records, and on 200,000 small tags.
+set -eu
+
+tagindex() { "$PROGRAM" idx "$@"; }
+
+expect() {
+  [ "$1" = "$2" ] || { echo "expected '$2', but got '$1'"; exit 1; }
+}
+
+# Usage: expect_sequence "TAG..." FIRST STEP LAST
+expect_sequence() {
+  tagindex find $1 > found
+  seq "$2" "$3" "$4" | cmp - found
+}
+
+tagindex init
+seq 3000000 | tagindex add all -
+seq 9000000 -3 1 | tagindex add thirds -
+tagindex add few 3 1500000 2999999
+expect "$(tagindex show all)" "all: tree, 3000000 records, 740 pages, 3 levels"
+expect_sequence all 1 1 3000000
+expect_sequence "thirds all" 3 3 3000000
+expect_sequence "all few thirds" 3 1499997 1500000
+
+seq 400000 | awk '{ print "+" $1, "tag" $1 % 200000 }' | tagindex batch
+expect "$(tagindex show | grep -c '^tag.*: inline, 2 records$')" 200000
+expect_sequence "tag77 all" 77 200000 400000
+
+# The tree shrinks through every form, and another tag then uses its pages.
+seq 1 2 3000000 | tagindex remove all -
+expect_sequence all 2 2 3000000
+seq 1001 3000000 | tagindex remove all -
+expect "$(tagindex show all)" "all: packed page, 500 records"
+seq 7 1000 | tagindex remove all -
+tagindex drain
+expect "$(tagindex show all)" "all: inline, 3 records"
+expect_sequence all 2 2 6
+
+size=$(wc -c < idx/pages)
+seq 2900000 | tagindex add again -
+expect "$(wc -c < idx/pages)" "$size"
+tagindex check
