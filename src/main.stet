@@ -13,6 +13,9 @@ import ./pages { Damaged }
 import ./records { Record }
 import ./tags { Tag }
 
+// Pages are only ever overwritten through the journal.
+claim never uses io.File.write_at except [journal.Journal.commit, journal.recover]
+
 // Keeps an index of which records have which tags, in the folder INDEX.
 data Options { index: cli.File, command: Command }
 

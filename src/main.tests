@@ -1,4 +1,5 @@
 // These tests run the real main on a simulated machine.
+import crc
 import server/scenarios {
   CommandResult, check_all_or_nothing, check_concurrent, power_loss, read_file_bytes, run_command,
   start_command, write_file,
@@ -252,6 +253,12 @@ fn with_busy_index(scene: fn()) {
     change("add large -", lines(8101, 8200))
     scene()
   })
+}
+
+// If this fails, see whether files that were saved earlier can still be read. If they can't, change
+// the signature in the header.
+test "the file's layout hasn't changed" with scenarios {
+  with_busy_index(() => { expect crc.crc32(0, pages_file()) == 3135501612 })
 }
 
 const searches: List<Text> = ["idx find grows shrinks", "idx find fills", "idx find large"]
