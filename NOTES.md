@@ -18,3 +18,17 @@
 5. The pending area stays small, however many changes are made.
 6. Commands that run at the same time act as if one ran after the other.
 7. A damaged file is reported, and never gives a wrong answer.
+
+## Other rules
+- Tags are compared byte for byte, so case and spaces matter. `show` lists them in that order.
+- Adding a record that has the tag, or removing one that doesn't, succeeds and changes no search.
+  It counts as pending until the next drain.
+- A tag with no records is the same as one that was never used. A search for it finds nothing, and
+  exits with 0.
+- In a batch, the last change to a record is the one that counts. Empty lines are skipped.
+- A command with any bad input changes nothing.
+- A list only changes form in a drain. `show` counts the records that are in place, and gives the
+  pending changes apart.
+- A change that fails because of the disk may still have been made. It's safe to run it again.
+- A change holds its input and its new pages in memory, and a search holds its shortest list.
+- Freed pages are used again, but the file never shrinks. It can have 2^32 - 1 pages, or 16 TiB.
