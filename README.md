@@ -68,8 +68,8 @@ leaves of the others that could match.
   often, changes its answer at most once, and a list that has left a form needs more than 16 records
   to go back. This takes a record to be at most ten bytes of a list, which is only tested.
 - What's saved as the pending area fits on its page.
-- Only the journal's code overwrites pages, and only after the journal is saved. It removes the
-  journal only after the pages are synced.
+- Only the journal's code writes in place, and only after its save has succeeded. It removes the
+  journal only after a sync has. That the journal holds the right pages is only tested.
 
 ## What's only tested
 - That pages, trees and the pending area give back what was put in them, that whole searches are

@@ -28,7 +28,8 @@ pub fn next_form(current: Form, extent: Extent) -> Form {
   claim if current is :page and extent.count > 16 and extent.bytes <= 4088 { result is :page }
   claim if current is :tree and extent.bytes > 2044 { result is :tree }
 
-  // It only gets a tree when it no longer fits on a page.
+  // It only comes back inline at 16 records, and only gets a tree when it doesn't fit on a page.
+  claim if result is :inline and current is not :inline { extent.count <= 16 }
   claim if result is :tree and current is not :tree { extent.bytes > 4088 }
 
   inline_limit = if current is :inline { max_inline_count } else { back_to_inline_count }

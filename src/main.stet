@@ -13,7 +13,8 @@ import ./pages { Damaged }
 import ./records { Record }
 import ./tags { Tag }
 
-// Pages are only ever overwritten through the journal.
+// Pages are only ever overwritten or cut off through the journal.
+claim never uses io.File.resize except [journal.Journal.commit, journal.recover]
 claim never uses io.File.write_at except [journal.Journal.commit, journal.recover]
 
 // Keeps an index of which records have which tags, in the folder INDEX.
