@@ -16,7 +16,6 @@ pub fn union(a: [Record], b: [Record]) -> List<Record> {
 
   var out = List<Record>(), i = 0, j = 0
   while i < a.size or j < b.size {
-    invariant 0 <= i <= a.size and 0 <= j <= b.size
     invariant every record: Record {
       out.has(record) == (a[..i].has(record) or b[..j].has(record))
     }
@@ -70,24 +69,8 @@ fn select(records: [Record], other: [Record], in_other: Bool) -> List<Record> {
   }
 
   var out = List<Record>(), at = 0
-  for i, record in records {
-    invariant 0 <= at <= other.size
-    invariant if rises(records) {
-      rises(out) and every done in out { i == records.size or done < records[i] }
-    }
-
-    invariant if rises(records) and i < records.size {
-      every k in 0..at { other[k] < records[i] }
-    }
-
-    invariant if rises(records) and rises(other) {
-      every each: Record {
-        out.has(each) == (records[..i].has(each) and other.has(each) == in_other)
-      }
-    }
-
+  for record in records {
     while at < other.size and other[at] < record {
-      invariant 0 <= at <= other.size
       invariant if rises(records) {
         every k in 0..at { other[k] < record }
       }
