@@ -74,3 +74,15 @@ test "an index isn't made by accident, or over other files" {
   expect create("index") fails Damaged.page(0)
   expect io.read_text("index/pages") == "mine"
 }
+
+test "a free list that leads back into itself is damage" {
+  make_index()
+  var pager = open("index", :change)
+  target = each(PageNumber(2), 3)
+  pager.header.first_free = 2
+  pager.write(2, :free, PageNumber(3).le_bytes())
+  pager.write(3, :free, target.le_bytes())
+  pager.commit()
+
+  expect open("index", :search).free_pages() fails Damaged.page(number) and number == target
+}

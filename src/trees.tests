@@ -97,3 +97,46 @@ test "a leaf that has become thin joins a neighbor" {
     update<Record, Record>(edit file, root, all[start + 10..start + 3990], records.difference)
   expect read_all<Record>(file, root_of(smaller)).pages.size == 3
 }
+
+// Returns a link that has the key `named`, to a new leaf. The checksums are all good.
+fn link_to(edit file: Pager, named: Record, leaf: [Record]) -> Link {
+  Link { first_key: named.key(), page: file.add(:record_leaf, Record.encode(leaf)) }
+}
+
+fn branch_of(edit file: Pager, links: [Link], height: u8 = 1) -> Root {
+  Root { page: file.add(:branch, Link.encode(links)), height }
+}
+
+test "a link whose key isn't its node's first is damage" {
+  var file = new_file()
+  (first_name, second_name) = each((Record(1), Record(5)), (0, 5), (2, 5), (1, 4), (1, 6))
+  links = [link_to(edit file, first_name, [1, 2]), link_to(edit file, second_name, [5, 6])]
+  root = branch_of(edit file, links)
+
+  if (first_name, second_name) == (1, 5) {
+    expect read_all<Record>(file, root).items == [1, 2, 5, 6]
+  } else {
+    expect read_all<Record>(file, root) fails Damaged.page(4)
+  }
+}
+
+test "a link to a branch has to have that branch's first key too" {
+  var file = new_file()
+  branch = branch_of(edit file, [link_to(edit file, 5, [5, 6])])
+  root = branch_of(edit file, [Link { first_key: Record(4).key(), page: branch.page }], height: 2)
+  expect read_all<Record>(file, root) fails Damaged.page(4)
+}
+
+test "leaves that share a record, overlap or are out of order are damage" {
+  var file = new_file()
+  start = each(Record(7), 6, 5, 1)
+  links = [link_to(edit file, 5, [5, 7]), link_to(edit file, start, [start, 9])]
+  root = branch_of(edit file, links)
+  expect read_all<Record>(file, root) fails Damaged.page(3)
+}
+
+test "an empty node is damage" {
+  var file = new_file()
+  root = branch_of(edit file, if each(true, false) { [] } else { [link_to(edit file, 1, [])] })
+  expect read_all<Record>(file, root) fails Damaged.page(2)
+}
