@@ -322,3 +322,21 @@ test "two commands at once act as if one ran after the other" with scenarios {
 test "two runs of init at once make one index" with scenarios {
   scenarios.run(main, autostart: false, () => check_concurrent("idx init", "idx init"))
 }
+
+test "a change that's waiting goes before the searches that come after it" with scenarios {
+  with_index(() => {
+    // This stands for a long search. More of them could share its lock without end.
+    reading = io.open("idx/pages")
+    reading.lock(shared: true)
+    expect output_of("find a") == ""
+
+    add = start_command("idx add a 1")
+    expect add.wait_for_exit(1s) is none
+    search = start_command("idx find a")
+    expect search.wait_for_exit(1s) is none
+
+    reading.unlock()
+    expect add.wait_for_exit(1s) == 0 and search.wait_for_exit(1s) == 0
+    expect search.stdout() == "1\n"
+  })
+}
