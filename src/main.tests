@@ -288,17 +288,88 @@ test "whatever fails, init can be run again" with scenarios {
   ]))
 }
 
+fn expect_drain_not_to_show(commands: [Text]) {
+  before = commands.map(command => run_command(command))
+  expect before.all(result => result.exit_code == 0)
+  simulate(() => { _ = run_command("idx drain") })
+  expect commands.map(command => run_command(command)) == before
+
+  change("drain")
+  power_loss()
+  expect commands.map(command => run_command(command)) == before
+  expect output_of("check").contains("pending changes 0,")
+}
+
 test "whatever fails in a drain, searches give the same records" with scenarios {
   set_time_limit(120s)
-  with_busy_index(() => {
-    before = searches.map(search => run_command(search))
-    simulate(() => { _ = run_command("idx drain") })
-    expect searches.map(search => run_command(search)) == before
+  with_busy_index(() => expect_drain_not_to_show(searches))
+}
 
+// Only four of these tags fit in a node, or in the pending area.
+fn wide_tag(number: Int) -> Text { number.zero_pad(2).pad_end(900, 'x') }
+
+// Returns a batch that gives record 1 to these tags, or takes it off them.
+fn wide_batch(sign: Str, first: Int, last: Int) -> Text {
+  var text = ""
+  for number in first..=last { text.add("{sign}1 {wide_tag(number)}\n") }
+  text
+}
+
+fn directory_levels() -> Int {
+  Int(pager.open("idx", :search).directory()?.height else 0) + 1
+}
+
+// A batch that adds or removes the wide tags from `first` to `last`, on an index that has those
+// from 1 to `stored`. It takes the tree of tags from `levels` to `new_levels`.
+table Reshape | stored: Int | sign: Str | first: Int | last: Int | levels: Int | new_levels: Int {
+  waits       | 6           | "+"       | 7          | 8         | 2           | 2
+  splits_leaf | 4           | "+"       | 5          | 9         | 1           | 2
+  splits_root | 16          | "+"       | 17         | 21        | 2           | 3
+  merges      | 21          | "-"       | 2          | 20        | 3           | 2
+  collapses   | 21          | "-"       | 2          | 21        | 3           | 1
+}
+
+fn with_wide_index(count: Int, scene: fn()) {
+  with_index(() => {
+    change("batch", wide_batch("+", 1, count))
     change("drain")
-    power_loss()
-    expect searches.map(search => run_command(search)) == before
-    expect output_of("check").contains("pending changes 0,")
+    scene()
+  })
+}
+
+fn Reshape.input(self) -> Text { wide_batch(@sign, @first, @last) }
+
+test "a batch splits and merges the tree of tags" with scenarios {
+  batch = each(Reshape.all)
+  with_wide_index(batch.stored, () => {
+    expect directory_levels() == batch.levels
+    change("batch", batch.input())
+    expect directory_levels() == batch.new_levels
+  })
+}
+
+test "whatever fails, a batch that reshapes the tree of tags is all or nothing" with scenarios {
+  set_time_limit(120s)
+  batch = each(Reshape.all)
+  reads = [
+    "idx find {wide_tag(1)} {wide_tag(batch.first)}",
+    "idx find {wide_tag(batch.last)}",
+    "idx show",
+    "idx check",
+  ]
+
+  with_wide_index(batch.stored, () => check_all_or_nothing("idx batch", batch.input(), reads))
+}
+
+test "whatever fails in a drain that splits or merges the tree of tags, searches are the same"
+    with scenarios {
+  set_time_limit(120s)
+  (stored, batch, levels) = each((4, wide_batch("+", 5, 6), 2), (6, wide_batch("-", 2, 5), 1))
+  with_wide_index(stored, () => {
+    change("batch", batch)
+    expect directory_levels() != levels
+    expect_drain_not_to_show(List.filled_by(6, i => "idx find {wide_tag(i + 1)}"))
+    expect directory_levels() == levels
   })
 }
 
@@ -317,6 +388,17 @@ test "two commands at once act as if one ran after the other" with scenarios {
   with_busy_index(() => check_concurrent(first.arguments, second.arguments, reads: [
     "idx find grows", "idx show",
   ]))
+}
+
+test "a batch that splits the tree of tags can run beside another command" with scenarios {
+  set_time_limit(120s)
+  other = each("idx find {wide_tag(1)} {wide_tag(9)}", "idx remove {wide_tag(9)} 1", "idx check")
+  batch = wide_batch("+", 5, 9)
+  with_wide_index(4, () => if each(true, false) {
+    check_concurrent("idx batch", other, reads: ["idx show"], first_input: batch)
+  } else {
+    check_concurrent(other, "idx batch", reads: ["idx show"], second_input: batch)
+  })
 }
 
 test "two runs of init at once make one index" with scenarios {
