@@ -50,14 +50,14 @@ test "tags are added, removed and intersected" with scenarios {
 
 fn pages_file() -> List<u8> { read_file_bytes("idx/pages") else panic("there's no index") }
 
-test "a small change only touches the pending page, and a drain doesn't show" with scenarios {
+test "a small change only touches the first two pages, and a drain doesn't show" with scenarios {
   with_index(() => {
     change("add big -", lines(1, 9000))
     before = pages_file()
     change("remove big 2")
     change("add big 9001")
     change("add new 1 2 9001")
-    expect pages_file()[..4096] == before[..4096] and pages_file()[8192..] == before[8192..]
+    expect pages_file()[8192..] == before[8192..]
 
     for _ in 0..2 {
       expect output_of("find big new") == "1\n9001\n"
@@ -65,7 +65,7 @@ test "a small change only touches the pending page, and a drain doesn't show" wi
       change("drain")
     }
 
-    expect pages_file()[4096..8192] == before[4096..8192] and pages_file()[8192..] != before[8192..]
+    expect pages_file()[4100..8192] == before[4100..8192] and pages_file()[8192..] != before[8192..]
   })
 }
 
@@ -175,6 +175,24 @@ test "damage to any page is reported, and never gives a wrong answer" with scena
   })
 }
 
+// Returns the file with one page put back as it was.
+fn with_old_page(current: [u8], earlier: [u8], page: Int) -> List<u8> {
+  (start, end) = (page * 4096, (page + 1) * 4096)
+  concat([current[..start], earlier[start..end], current[end..]])
+}
+
+test "an older copy of the header or of the pending page is reported" with scenarios {
+  with_index(() => {
+    empty = pages_file()
+    change("add a 1")
+    if each(true, false) { change("drain") }
+    write_file("idx/pages", with_old_page(pages_file(), empty, page: each(0, 1)))
+    for command in ["find a", "show", "check", "add a 2", "drain", "init"] {
+      expect run_command("idx {command}") == failure(3, "the index is damaged at page 1")
+    }
+  })
+}
+
 test "a reader that goes away ends the tool with 141" with scenarios {
   with_index(() => {
     change("add a 1")
@@ -258,7 +276,31 @@ fn with_busy_index(scene: fn()) {
 // If this fails, see whether files that were saved earlier can still be read. If they can't, change
 // the signature in the header.
 test "the file's layout hasn't changed" with scenarios {
-  with_busy_index(() => { expect crc.crc32(0, pages_file()) == 3135501612 })
+  with_busy_index(() => { expect crc.crc32(0, pages_file()) == 2434806893 })
+}
+
+// Rewrites the index as it would have been saved before pages had versions.
+fn save_in_first_layout() {
+  var file = pages_file()
+  header = concat(["tagindex 1\n", file[19..32]])
+  file[..4096].copy_from(pages.seal(0, 0, :header, header))
+  for number in 1..file.size / 4096 {
+    edit page = file[number * 4096..(number + 1) * 4096]
+    page.store_le32(0, crc.crc32c(crc.crc32c(0, u32(number).le_bytes()), page[4..]))
+  }
+
+  write_file("idx/pages", file)
+}
+
+test "a file in the first layout can still be searched and changed" with scenarios {
+  with_busy_index(() => {
+    reads = searches + ["idx show", "idx check"]
+    before = reads.map(command => run_command(command))
+    save_in_first_layout()
+    expect crc.crc32(0, pages_file()) == 3135501612  // This is what the first release saved.
+    expect reads.map(command => run_command(command)) == before
+    expect_drain_not_to_show(searches)
+  })
 }
 
 const searches: List<Text> = ["idx find grows shrinks", "idx find fills", "idx find large"]

@@ -2,19 +2,30 @@
 //
 // Page 0 is the header, and page 1 is the pending area. The rest are handed out as they're needed.
 // Each free page holds the number of the next one, or 0 at the end.
+//
+// Every commit writes the header and the pending page. The header says which version the pending
+// page has, so neither can be replaced by an older copy unnoticed. Its own is always 0.
 import io
 import ./journal { Journal }
-import ./pages { Damaged, Kind, PageNumber, page_size }
+import ./pages { Damaged, Kind, PageNumber, Version, page_size }
 
 const header_page: PageNumber = 0
 pub const pending_page: PageNumber = 1
 pub const fixed_pages = [header_page, pending_page]
-const signature = "tagindex 1\n"
+const signature = "tagindex 2\n"
+
+// A file with this signature was saved before pages had versions, which is as if they all had 0.
+const first_signature = "tagindex 1\n"
 
 // The top of a tree. At height 0 it's a leaf.
 pub data Root { page: PageNumber, height: u8 }
 
-data Header { page_count: PageNumber = 2, first_free: PageNumber = 0, directory: Root? = none }
+data Header {
+  page_count: PageNumber = 2,
+  first_free: PageNumber = 0,
+  directory: Root? = none,
+  version: Version = 0,  // that of the last commit
+}
 
 pub type Access = search | change
 
@@ -38,21 +49,20 @@ fn Header.encode(self) -> List<u8> {
   var out = copy signature.bytes
   out.put_le32(@page_count)
   out.put_le32(@first_free)
-  if @directory is some(root) {
-    out.put_le32(root.page)
-    out.push(root.height)
-  }
-
+  out.put_le32(@directory?.page else header_page)
+  out.push(@directory?.height else 0)
+  out.put_le32(@version)
   out
 }
 
 fn decode_header(payload: [u8]) -> Header? {
-  fields = try payload.strip_prefix(signature)
+  fields = try (payload.strip_prefix(signature) else payload.strip_prefix(first_signature))
   var header = Header { page_count: try fields.le32(0), first_free: try fields.le32(4) }
-  if fields.size > 8 {
-    header.directory = Root { page: try fields.le32(8), height: try fields.get(12) }
+  if fields.le32(8) is some(page) and page != header_page {
+    header.directory = Root { page, height: try fields.get(12) }
   }
 
+  if payload.starts_with(signature) { header.version = try fields.le32(13) }
   header
 }
 
@@ -69,8 +79,8 @@ pub fn create(folder: Path) {
   } else {
     // A journal that has lost its pages would be applied to the new ones.
     if io.exists(journal.path_in(folder)) { fail Damaged.journal }
-    header = pages.seal(header_page, :header, Header {}.encode())
-    io.save(path_in(folder), header + pages.seal(pending_page, :pending, []))
+    header = pages.seal(header_page, 0, :header, Header {}.encode())
+    io.save(path_in(folder), header + pages.seal(pending_page, 0, :pending, []))
   }
 }
 
@@ -100,12 +110,28 @@ pub fn open(folder: Path, access: Access) -> Pager {
   var pager = Pager { folder, file, access, saved_header: Header {}, header: Header {}, new_pages }
   pager.header = pager.load(header_page, :header, decode_header)
   pager.saved_header = pager.header
+  _ = pager.pending_payload()  // This is what shows that the header isn't an older copy.
   pager
 }
 
 pub fn Pager.page_count(self) -> PageNumber { @header.page_count }
 pub fn Pager.directory(self) -> Root? { @header.directory }
 pub fn Pager.set_directory(edit self, root: Root?) { @header.directory = root }
+
+fn Pager.pending_payload(self) -> List<u8> {
+  @load(pending_page, :pending, payload => copy payload)
+}
+
+// Returns the version of the new pages. Those that a search has are the last commit's.
+fn Pager.new_version(self) -> Version {
+  if @access is :change { @saved_header.version +% 1 } else { @saved_header.version }
+}
+
+// Returns the version that a page has to have.
+fn Pager.version_of(self, number: PageNumber) -> Version {
+  if number != pending_page { return 0 }
+  if @new_pages.has(number) { @new_version() } else { @saved_header.version }
+}
 
 // Reads a page. It counts as damaged if `decode` refuses its payload.
 pub fn Pager.load<T: Owned>(self, number: PageNumber, kind: Kind, decode: fn([u8]) -> T?) -> T {
@@ -116,12 +142,13 @@ pub fn Pager.load<T: Owned>(self, number: PageNumber, kind: Kind, decode: fn([u8
     @file.read_exact(Int(number) * page_size, page_size) else fail Damaged.page(number)
   }
 
-  payload = pages.unseal(number, kind, page) else fail Damaged.page(number)
+  payload = pages.unseal(number, @version_of(number), kind, page) else fail Damaged.page(number)
   decode(payload) else fail Damaged.page(number)
 }
 
 pub fn Pager.write(edit self, number: PageNumber, kind: Kind, payload: [u8]) {
-  @new_pages[number] = pages.seal(number, kind, payload)
+  version = if number == pending_page { @new_version() } else { 0 }
+  @new_pages[number] = pages.seal(number, version, kind, payload)
 }
 
 // Writes to an unused page, and returns its number. The page that was freed last is used first, so
@@ -169,8 +196,11 @@ pub fn Pager.commit(take self) {
     pager.header.first_free = number
   }
 
-  if pager.header != pager.saved_header { pager.write(header_page, :header, pager.header.encode()) }
-  if pager.new_pages.is_empty() { return }
+  if pager.new_pages.is_empty() and pager.header == pager.saved_header { return }
+
+  pager.header.version = pager.new_version()
+  pager.write(pending_page, :pending, pager.pending_payload())
+  pager.write(header_page, :header, pager.header.encode())
 
   change = Journal {
     old_page_count: pager.saved_header.page_count,

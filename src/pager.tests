@@ -43,7 +43,7 @@ test "freed pages are used again before the file grows" {
 
 test "a search reads through an unfinished journal, and leaves the files alone" {
   make_index()
-  new_pages = Map.of_pairs([(PageNumber(2), pages.seal(2, :packed, "c"))])
+  new_pages = Map.of_pairs([(PageNumber(2), pages.seal(2, 0, :packed, "c"))])
   read_only = io.open("index/pages")
   expect Journal { old_page_count: 4, new_pages }.commit(
     "index",
@@ -85,4 +85,11 @@ test "a free list that leads back into itself is damage" {
   pager.commit()
 
   expect open("index", :search).free_pages() fails Damaged.page(number) and number == target
+}
+
+test "an empty index in the first layout can be opened" {
+  io.make_folders("index")
+  header = pages.seal(0, 0, :header, concat(["tagindex 1\n", [2, 0, 0, 0, 0, 0, 0, 0]]))
+  io.save("index/pages", header + pages.seal(1, 0, :pending, []))
+  expect open("index", :search).header == Header {}
 }

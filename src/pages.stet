@@ -1,11 +1,13 @@
 // The layout that every page has:
 //
-//     bytes 0-3  a CRC-32C of the page's number and of the rest of the page
+//     bytes 0-3  a CRC-32C of the page's number and of the rest of the page, xor its version
 //     bytes 4-5  its kind
 //     bytes 6-7  the size of its payload
 //     bytes 8-   the payload, and then zeros
 //
 // The checksum covers the number, so a sound page that's in the wrong place counts as damaged.
+// The version isn't stored apart from it. A reader says which one it expects, so an older copy of
+// the page counts as damaged too.
 import crc
 
 pub const page_size = 4096
@@ -13,6 +15,9 @@ const head_size = 8
 pub const capacity = page_size - head_size
 
 pub type PageNumber = u32
+
+// Which commit wrote a page. The first is 1, and the count wraps around.
+pub type Version = u32
 
 // A kind is saved as its position here, so add new ones at the end.
 pub type Kind = header | free | pending | branch | tag_leaf | record_leaf | packed
@@ -28,25 +33,25 @@ pub Damaged is Shown {
   }
 }
 
-fn checksum(number: PageNumber, page: [u8]) -> u32 {
-  crc.crc32c(crc.crc32c(0, number.le_bytes()), page[4..])
+fn checksum(number: PageNumber, version: Version, page: [u8]) -> u32 {
+  crc.crc32c(crc.crc32c(0, number.le_bytes()), page[4..]) ^ version
 }
 
 // Returns the whole page that holds this payload.
-pub fn seal(number: PageNumber, kind: Kind, payload: [u8]) -> List<u8> {
+pub fn seal(number: PageNumber, version: Version, kind: Kind, payload: [u8]) -> List<u8> {
   require payload.size <= capacity
 
   var page = List.filled(page_size, u8(0))
   page.store_le16(4, u16(Int(kind)))
   page.store_le16(6, u16(payload.size))
   page[head_size..head_size + payload.size].copy_from(payload)
-  page.store_le32(0, checksum(number, page))
+  page.store_le32(0, checksum(number, version, page))
   page
 }
 
-// Returns the page's payload, or none unless it's a sound page with this number and kind.
-pub fn unseal(number: PageNumber, kind: Kind, page: [u8]) -> [u8]? {
-  if page.size != page_size or page.load_le32(0) != checksum(number, page) { return none }
+// Returns the page's payload, or none unless it's a sound page with this number, version and kind.
+pub fn unseal(number: PageNumber, version: Version, kind: Kind, page: [u8]) -> [u8]? {
+  if page.size != page_size or page.load_le32(0) != checksum(number, version, page) { return none }
   if Int(page.load_le16(4)) != Int(kind) { return none }
   page.slice(head_size, head_size + Int(page.load_le16(6)))
 }

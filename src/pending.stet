@@ -1,5 +1,5 @@
 // The pending area: changes that are saved but not yet in place. It's a single page, so a small
-// change only writes that one, and a search only reads one more.
+// change only writes that one and the header, and a search only reads one more.
 import ./deltas { Delta }
 import ./packing
 import ./pager { Pager, pending_page }
