@@ -21,7 +21,7 @@ pub fn check(folder: Path) -> Summary {
   entries = directory.read_all(file)
   free_pages = file.free_pages()
 
-  var used = pager.fixed_pages.list() + entries.pages + free_pages
+  var used = pager.fixed_pages.list() + file.ledger_pages() + entries.pages + free_pages
   for entry in entries.items {
     contents = entry.list.read_all(file)
     form = entry.list.form()

@@ -193,6 +193,21 @@ test "an older copy of the header or of the pending page is reported" with scena
   })
 }
 
+test "an older copy of a list's page is reported, though its count is the same" with scenarios {
+  with_index(() => {
+    change("add a -", lines(1, 100))
+    change("drain")
+    earlier = pages_file()
+    change("remove a 50")
+    change("add a 500")
+    change("drain")
+
+    write_file("idx/pages", with_old_page(pages_file(), earlier, page: 2))
+    expect run_command("idx find a") == failure(3, "the index is damaged at page 2")
+    expect run_command("idx check") == failure(3, "the index is damaged at page 2")
+  })
+}
+
 test "a reader that goes away ends the tool with 141" with scenarios {
   with_index(() => {
     change("add a 1")
@@ -276,11 +291,12 @@ fn with_busy_index(scene: fn()) {
 // If this fails, see whether files that were saved earlier can still be read. If they can't, change
 // the signature in the header.
 test "the file's layout hasn't changed" with scenarios {
-  with_busy_index(() => { expect crc.crc32(0, pages_file()) == 2434806893 })
+  with_busy_index(() => { expect crc.crc32(0, pages_file()) == 4145177910 })
 }
 
 // Rewrites the index as it would have been saved before pages had versions.
 fn save_in_first_layout() {
+  io.sync("idx")  // Otherwise a power cut could bring back a journal in today's layout.
   var file = pages_file()
   header = concat(["tagindex 1\n", file[19..32]])
   file[..4096].copy_from(pages.seal(0, 0, :header, header))
@@ -304,6 +320,28 @@ test "a file in the first layout can still be searched and changed" with scenari
 }
 
 const searches: List<Text> = ["idx find grows shrinks", "idx find fills", "idx find large"]
+
+test "an older copy of any page is reported, and never gives a wrong answer" with scenarios {
+  with_busy_index(() => {
+    if each(false, true) { save_in_first_layout() }
+    earlier = pages_file()
+    change("add small -", lines(1, 40))
+    change("drain")
+    change("remove large 7")
+    current = pages_file()
+    answers = searches.map(search => run_command(search))
+
+    for page in 0..earlier.size / 4096 {
+      mixed = with_old_page(current, earlier, page)
+      write_file("idx/pages", mixed)
+      expect run_command("idx check").exit_code == if mixed == current { 0 } else { 3 }
+      for at, search in searches {
+        result = run_command(search)
+        expect result == answers[at] or (result.exit_code == 3 and result.stdout == "")
+      }
+    }
+  })
+}
 
 table Write | arguments: Str        | last_input: Int {
   small     | "idx add grows 40 41" | 0

@@ -4,7 +4,10 @@
 // Each free page holds the number of the next one, or 0 at the end.
 //
 // Every commit writes the header and the pending page. The header says which version the pending
-// page has, so neither can be replaced by an older copy unnoticed. Its own is always 0.
+// page has, so neither can be replaced by an older copy unnoticed. Its own is always 0. The ledger
+// has the versions of the other pages.
+part ledger
+
 import io
 import ./journal { Journal }
 import ./pages { Damaged, Kind, PageNumber, Version, page_size }
@@ -25,6 +28,7 @@ data Header {
   first_free: PageNumber = 0,
   directory: Root? = none,
   version: Version = 0,  // that of the last commit
+  ledger: Ledger = Ledger {},
 }
 
 pub type Access = search | change
@@ -52,6 +56,7 @@ fn Header.encode(self) -> List<u8> {
   out.put_le32(@directory?.page else header_page)
   out.push(@directory?.height else 0)
   out.put_le32(@version)
+  out.append(@ledger.encode())
   out
 }
 
@@ -62,7 +67,11 @@ fn decode_header(payload: [u8]) -> Header? {
     header.directory = Root { page, height: try fields.get(12) }
   }
 
-  if payload.starts_with(signature) { header.version = try fields.le32(13) }
+  if payload.starts_with(signature) {
+    header.version = try fields.le32(13)
+    header.ledger = try decode_ledger(fields[17..])
+  }
+
   header
 }
 
@@ -129,12 +138,23 @@ fn Pager.new_version(self) -> Version {
 
 // Returns the version that a page has to have.
 fn Pager.version_of(self, number: PageNumber) -> Version {
-  if number != pending_page { return 0 }
-  if @new_pages.has(number) { @new_version() } else { @saved_header.version }
+  if number == header_page { return 0 }
+  if @new_pages.has(number) { return @new_version() }
+  if number == pending_page { @saved_header.version } else { @saved_version(number) }
 }
 
 // Reads a page. It counts as damaged if `decode` refuses its payload.
 pub fn Pager.load<T: Owned>(self, number: PageNumber, kind: Kind, decode: fn([u8]) -> T?) -> T {
+  @load_version(number, @version_of(number), kind, decode)
+}
+
+fn Pager.load_version<T: Owned>(
+  self,
+  number: PageNumber,
+  version: Version,
+  kind: Kind,
+  decode: fn([u8]) -> T?,
+) -> T {
   if number >= @header.page_count { fail Damaged.page(number) }
   page: List<u8> = if @new_pages.get(number) is some(changed) {
     changed
@@ -142,12 +162,12 @@ pub fn Pager.load<T: Owned>(self, number: PageNumber, kind: Kind, decode: fn([u8
     @file.read_exact(Int(number) * page_size, page_size) else fail Damaged.page(number)
   }
 
-  payload = pages.unseal(number, @version_of(number), kind, page) else fail Damaged.page(number)
+  payload = pages.unseal(number, version, kind, page) else fail Damaged.page(number)
   decode(payload) else fail Damaged.page(number)
 }
 
 pub fn Pager.write(edit self, number: PageNumber, kind: Kind, payload: [u8]) {
-  version = if number == pending_page { @new_version() } else { 0 }
+  version = if number == header_page { 0 } else { @new_version() }
   @new_pages[number] = pages.seal(number, version, kind, payload)
 }
 
@@ -166,6 +186,11 @@ fn Pager.allocate(edit self) -> PageNumber {
     return replace(edit @header.first_free, @next_free(@header.first_free))
   }
 
+  @grow()
+}
+
+// Returns the number of a new page at the end of the file.
+fn Pager.grow(edit self) -> PageNumber {
   count = @header.page_count.checked_add(1) else fail @file.error(:too_large)
   replace(edit @header.page_count, count)
 }
@@ -198,6 +223,7 @@ pub fn Pager.commit(take self) {
 
   if pager.new_pages.is_empty() and pager.header == pager.saved_header { return }
 
+  pager.update_ledger(pager.new_pages.keys().filter(number => number > pending_page).sorted())
   pager.header.version = pager.new_version()
   pager.write(pending_page, :pending, pager.pending_payload())
   pager.write(header_page, :header, pager.header.encode())

@@ -43,7 +43,7 @@ test "freed pages are used again before the file grows" {
 
 test "a search reads through an unfinished journal, and leaves the files alone" {
   make_index()
-  new_pages = Map.of_pairs([(PageNumber(2), pages.seal(2, 0, :packed, "c"))])
+  new_pages = Map.of_pairs([(PageNumber(2), pages.seal(2, 1, :packed, "c"))])
   read_only = io.open("index/pages")
   expect Journal { old_page_count: 4, new_pages }.commit(
     "index",
@@ -92,4 +92,106 @@ test "an empty index in the first layout can be opened" {
   header = pages.seal(0, 0, :header, concat(["tagindex 1\n", [2, 0, 0, 0, 0, 0, 0, 0]]))
   io.save("index/pages", header + pages.seal(1, 0, :pending, []))
   expect open("index", :search).header == Header {}
+}
+
+test "an older copy of a page is damage, even if it holds the same" {
+  make_index()
+  earlier = io.read("index/pages")[2 * page_size..3 * page_size].list()
+  var pager = open("index", :change)
+  pager.write(2, :packed, "a")
+  pager.commit()
+
+  io.open_to_write("index/pages").write_at(2 * page_size, earlier)
+  expect open("index", :search).text_at(2) fails Damaged.page(2)
+  expect open("index", :search).text_at(3) == "b"
+}
+
+// Page numbers on each side of where the ledger needs another node or another level.
+const far_pages: List<PageNumber> = [
+  2, 499, 500, 999, 1000, 249_999, 250_000, 124_999_999, 125_000_000, 4_000_000_000,
+]
+
+type FarPage = Int where 0 <= it < 10
+type Commits = List<List<FarPage>> where it.size <= 6
+
+test "the ledger agrees with a Map, at every height" (commits: Commits) {
+  create("index")
+  var pager = open("index", :change), model = Map<PageNumber, Version>()
+  pager.header.page_count = 4_000_000_001
+  for commit in commits {
+    // Such a file would be too large to save, so this does the rest of a commit in memory.
+    written = Set.of(commit.map(at => far_pages[at])).keys().sorted()
+    pager.update_ledger(written)
+    pager.header.version = pager.new_version()
+    expect decode_header(pager.header.encode()) == pager.header
+    pager.saved_header = pager.header
+
+    for number in written { model[number] = pager.header.version }
+    for number in far_pages {
+      expect pager.saved_version(number) == (model.get(number) else 0)
+    }
+
+    expect pager.ledger_pages().sorted() == pager.new_pages.keys().sorted()
+  }
+}
+
+// Makes an index whose ledger has just outgrown the header, in its second commit.
+fn make_long_index() {
+  create("index")
+  for count in [498, 2] {
+    var pager = open("index", :change)
+    for _ in 0..count { _ = pager.add(:packed, "old") }
+    pager.commit()
+  }
+}
+
+test "an older copy of a ledger page is damage, even along with the page that it lists" {
+  make_long_index()
+  earlier = io.read("index/pages")
+  var pager = open("index", :change)
+  expect pager.ledger_pages() == [502, 503]
+  pager.write(7, :packed, "new")
+  pager.commit()
+
+  for number in [7, 502] {
+    at = number * page_size
+    io.open_to_write("index/pages").write_at(at, earlier[at..at + page_size])
+    expect open("index", :search).text_at(7) fails Damaged.page(found) and Int(found) == number
+    expect open("index", :search).text_at(500) == "old"
+  }
+
+  expect open("index", :search).ledger_pages() fails Damaged.page(502)
+}
+
+test "after a power cut at any point, the ledger agrees with the pages" {
+  make_long_index()
+  var pager = open("index", :change)
+  for number in [PageNumber(7), 500] { pager.write(number, :packed, "new") }
+  Disk.power_loss_after = each(0..16)
+  var is_done = true
+  pager.commit() catch _ { is_done = false }
+  Disk.restart(each(0..4))
+
+  for access in Access.all {
+    reopened = open("index", access)
+    texts = [7, 8, 500].map(number => reopened.text_at(PageNumber(number)))
+    expect texts == ["new", "old", "new"] or (not is_done and texts == ["old", "old", "old"])
+  }
+}
+
+test "versions wrap around" {
+  create("index")
+  var pager = open("index", :change)
+  pager.saved_header.version = Version.max_value() - 1
+  pager.write(pending_page, :pending, [])
+  pager.commit()
+
+  for number in [PageNumber(2), 3] {
+    pager = open("index", :change)
+    expect pager.add(:packed, "a") == number
+    pager.commit()
+  }
+
+  pager = open("index", :search)
+  expect pager.header.version == 1 and pager.text_at(2) == "a" and pager.text_at(3) == "a"
 }

@@ -20,7 +20,7 @@ pub type PageNumber = u32
 pub type Version = u32
 
 // A kind is saved as its position here, so add new ones at the end.
-pub type Kind = header | free | pending | branch | tag_leaf | record_leaf | packed
+pub type Kind = header | free | pending | branch | tag_leaf | record_leaf | packed | ledger
 
 pub type Damaged = page(PageNumber) | journal
 
