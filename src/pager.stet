@@ -106,14 +106,33 @@ fn open_locked(folder: Path, access: Access) -> io.File {
   file
 }
 
+// Returns none unless this is a sound header.
+fn version_in(header: [u8]) -> Version? {
+  decode_header(try pages.unseal(header_page, 0, :header, header))?.version
+}
+
+// Whether the journal is that of the file's last commit or of its next. An older one would undo the
+// commits that came after it.
+fn is_journal_of(file: io.File, unfinished: Journal) -> Bool {
+  // Only a commit that was cut off tears the header, and its journal mends that.
+  in_file = version_in(file.read_exact(0, page_size) else []) else return true
+
+  // In the first layout, a journal needn't have a header.
+  in_journal = version_in(unfinished.new_pages.get(header_page) else []) else 0
+  in_journal == in_file or in_journal == in_file +% 1
+}
+
 // If a commit was interrupted, a change first finishes it. A search reads through its journal
 // instead, and so never has to write.
 pub fn open(folder: Path, access: Access) -> Pager {
   file = open_locked(folder, access) catch io.Error { reason: :missing, .. } { fail NoIndex {} }
   var new_pages = Map<PageNumber, List<u8>>()
-  match access {
-    :change => journal.recover(folder, file)
-    :search => if journal.load(folder) is some(unfinished) { new_pages = unfinished.new_pages }
+  if journal.load(folder) is some(unfinished) {
+    if not is_journal_of(file, unfinished) { fail Damaged.journal }
+    match access {
+      :change => journal.recover(folder, file)
+      :search => new_pages = unfinished.new_pages
+    }
   }
 
   var pager = Pager { folder, file, access, saved_header: Header {}, header: Header {}, new_pages }

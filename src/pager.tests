@@ -41,20 +41,50 @@ test "freed pages are used again before the file grows" {
   expect List.filled_by(3, _ => pager.add(:packed, "new")) == [2, 3, 4]
 }
 
+// Saves a change to page 2 in the journal, but fails to put it in place.
+fn leave_unfinished(text: Str) {
+  var pager = open("index", :change)
+  pager.write(2, :packed, text)
+  pager.file = io.open("index/pages")
+  expect pager.commit() fails journal.Unfinished { .. }
+}
+
 test "a search reads through an unfinished journal, and leaves the files alone" {
   make_index()
-  new_pages = Map.of_pairs([(PageNumber(2), pages.seal(2, 1, :packed, "c"))])
-  read_only = io.open("index/pages")
-  expect Journal { old_page_count: 4, new_pages }.commit(
-    "index",
-    read_only,
-  ) fails journal.Unfinished { .. }
+  leave_unfinished("c")
 
   files = copy Fs.files
   expect open("index", :search).text_at(2) == "c"
   expect Fs.files == files
   expect open("index", :change).text_at(2) == "c"
   expect io.list_names("index") == ["pages"]
+}
+
+test "a journal that comes back after a later commit is damage, and isn't applied" {
+  make_index()
+  leave_unfinished("c")
+  saved = io.read("index/journal")
+
+  // It's harmless until then.
+  _ = open("index", :change)
+  io.save("index/journal", saved)
+  var pager = open("index", :change)
+  pager.write(2, :packed, "d")
+  pager.commit()
+
+  io.save("index/journal", saved)
+  files = copy Fs.files
+  expect open("index", each(Access.all)) fails Damaged.journal
+  expect Fs.files == files
+}
+
+test "a journal isn't applied to an older copy of the file" {
+  create("index")
+  empty = io.read("index/pages")
+  make_index()
+  leave_unfinished("c")
+  io.save("index/pages", empty)
+  expect open("index", each(Access.all)) fails Damaged.journal
 }
 
 test "a page that the file doesn't have is damage" {
@@ -87,10 +117,14 @@ test "a free list that leads back into itself is damage" {
   expect open("index", :search).free_pages() fails Damaged.page(number) and number == target
 }
 
-test "an empty index in the first layout can be opened" {
+fn make_first_layout() {
   io.make_folders("index")
   header = pages.seal(0, 0, :header, concat(["tagindex 1\n", [2, 0, 0, 0, 0, 0, 0, 0]]))
   io.save("index/pages", header + pages.seal(1, 0, :pending, []))
+}
+
+test "an empty index in the first layout can be opened" {
+  make_first_layout()
   expect open("index", :search).header == Header {}
 }
 
@@ -194,4 +228,14 @@ test "versions wrap around" {
 
   pager = open("index", :search)
   expect pager.header.version == 1 and pager.text_at(2) == "a" and pager.text_at(3) == "a"
+}
+
+test "a journal in the first layout is still finished" {
+  make_first_layout()
+  new_pages = Map.of_pairs([(pending_page, pages.seal(pending_page, 0, :pending, "new"))])
+  change = Journal { old_page_count: 2, new_pages }
+  expect change.commit("index", io.open("index/pages")) fails journal.Unfinished { .. }
+  for access in Access.all {
+    expect open("index", access).pending_payload() == "new".bytes
+  }
 }
