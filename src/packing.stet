@@ -5,14 +5,30 @@ import ./records { Record, rises }
 
 pub const max_record_size = leb128.max_size
 
+// The bytes of a list in rising order, when it follows `previous`.
+pub spec fn packed_after(previous: Record, list: [Record]) -> List<u8> {
+  decreases list.size
+
+  first = list.first() else return []
+  leb128.encoding(max(first - previous, 0)) + packed_after(first, list[1..])
+}
+
 // Returns how many bytes `record` takes after `previous`, which is 0 at the start of a list.
 pub fn gap_size(previous: Record, record: Record) -> Int {
+  claim record >= previous and result == leb128.encoding(record - previous).size by {
+    unfold leb128.encoding 10
+  }
+
   max(1, Int((record - previous).bit_width()).ceil_div(7))
 }
 
 pub fn packed_size(list: [Record]) -> Int {
+  claim result == packed_after(0, list).size
+
   var size = 0, previous: Record = 0
-  for record in list {
+  for at, record in list {
+    invariant size + packed_after(previous, list[at..]).size == packed_after(0, list).size
+
     size += gap_size(previous, record)
     previous = record
   }
@@ -22,8 +38,12 @@ pub fn packed_size(list: [Record]) -> Int {
 
 // The list has to be in rising order.
 pub fn pack(list: [Record]) -> List<u8> {
+  claim result == packed_after(0, list)
+
   var bytes = List<u8>(), previous: Record = 0
-  for record in list {
+  for at, record in list {
+    invariant bytes + packed_after(previous, list[at..]) == packed_after(0, list)
+
     leb128.put(edit bytes, record - previous)
     previous = record
   }
@@ -34,10 +54,27 @@ pub fn pack(list: [Record]) -> List<u8> {
 // Returns none if the bytes aren't a packed list.
 pub fn unpack(bytes: [u8]) -> List<Record>? {
   claim if result is some(list) { rises(list) }
+  claim every whole: List<Record> {
+    if rises(whole) and bytes == packed_after(0, whole) { result == whole }
+  }
 
   var list = List<Record>(), previous: Record = 0, at = 0
   while at < bytes.size {
     invariant rises(list) and every done in list { done <= previous }
+    invariant 0 <= at <= bytes.size and previous == (list.last() else 0)
+    invariant every whole: List<Record> {
+      if rises(whole) and bytes == packed_after(0, whole) {
+        list.is_prefix_of(whole) and bytes[at..] == packed_after(previous, whole[list.size..])
+      }
+    }
+
+    prove every whole: List<Record> {
+      if rises(whole) and bytes == packed_after(0, whole) {
+        list.size < whole.size and starts_with_gap(bytes[at..], previous, whole[list.size..])
+      }
+    } by {
+      first_gap_reads_back(previous, whole[list.size..])
+    }
 
     gap = try leb128.read(bytes, edit at)
     if gap == 0 and not list.is_empty() { return none }
@@ -46,6 +83,33 @@ pub fn unpack(bytes: [u8]) -> List<Record>? {
   }
 
   list
+}
+
+// A list reads back as it was, and takes the bytes that were worked out for it.
+pub proof fn reads_back(list: [Record]) {
+  require rises(list)
+
+  claim if pack(list) returns bytes { unpack(bytes) == list }
+  claim if pack(list) returns bytes and packed_size(list) returns size { bytes.size == size }
+}
+
+// Reading a varint gives the gap to the list's first record, and leaves the rest of the list.
+spec fn starts_with_gap(bytes: [u8], previous: Record, list: [Record]) -> Bool {
+  end = leb128.end(bytes, 0)
+  list.size > 0
+    and end > 0
+    and previous + leb128.first(bytes) == list[0]
+    and bytes[end..] == packed_after(list[0], list[1..])
+}
+
+proof fn first_gap_reads_back(previous: Record, list: [Record]) {
+  claim if list.size > 0 and previous <= list[0] {
+    starts_with_gap(packed_after(previous, list), previous, list)
+  }
+
+  if list.size > 0 and previous <= list[0] {
+    leb128.reads_back(packed_after(previous, list), u64(list[0] - previous))
+  }
 }
 
 // Appends a field whose size varies, after that size.
