@@ -1,11 +1,16 @@
 // The rule for which form a list of records takes.
 import ./packing { max_record_size }
 import ./pages
+import ./records { Record, includes, rises }
 
 pub type Form = inline | page | tree
 
 // How large a list is: its count of records, and the bytes that they take when packed.
 pub data Extent { count: Size, bytes: Size } where count <= bytes <= count * max_record_size
+
+pub spec fn Extent.measures(self, list: [Record]) -> Bool {
+  @count == list.size and @bytes == packing.packed_after(0, list).size
+}
 
 // A list moves up when it outgrows a form, but only comes back down at half of that size.
 const max_inline_count = 32
@@ -46,6 +51,24 @@ pub fn next_form(current: Form, extent: Extent) -> Form {
 // Adding or removing this many records could take a list from one extent to the other.
 spec fn is_within(records: Int, a: Extent, b: Extent) -> Bool {
   -records <= a.count - b.count <= records and -10 * records <= a.bytes - b.bytes <= 10 * records
+}
+
+// This is what makes the next two lemmas about real lists. The lists have `kept` in common, so the
+// rest of the first is removed, and the rest of the second is added.
+pub proof fn changes_stay_within(
+  first: [Record],
+  kept: [Record],
+  second: [Record],
+  a: Extent,
+  b: Extent,
+) {
+  require rises(first), rises(kept), rises(second), includes(first, kept), includes(second, kept)
+  require a.measures(first), b.measures(second)
+
+  claim is_within((first.size - kept.size) + (second.size - kept.size), a, b)
+
+  packing.grows_by_ten_at_most(kept, first)
+  packing.grows_by_ten_at_most(kept, second)
 }
 
 // However often one record is added and removed, only the first of those can change the form.

@@ -124,6 +124,8 @@ fn Stored.dissolve(self, edit file: Pager) -> List<Record> {
 }
 
 pub fn extent_of(list: [Record]) -> Extent {
+  claim result.measures(list)
+
   Extent { count: list.size, bytes: packing.packed_size(list) }
 }
 

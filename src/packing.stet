@@ -1,7 +1,7 @@
 // The packed form of a list of records: the gap from each one to the next, as a varint. The first
 // gap is from 0. Records that are close together take one byte each, and none takes over ten.
 import leb128
-import ./records { Record, rises }
+import ./records { Record, includes, rises }
 
 pub const max_record_size = leb128.max_size
 
@@ -91,6 +91,57 @@ pub proof fn reads_back(list: [Record]) {
 
   claim if pack(list) returns bytes { unpack(bytes) == list }
   claim if pack(list) returns bytes and packed_size(list) returns size { bytes.size == size }
+}
+
+// Adding records to a list, anywhere in it, adds from 0 to 10 bytes for each of them.
+pub proof fn grows_by_ten_at_most(shorter: [Record], longer: [Record]) {
+  require rises(shorter), rises(longer), includes(longer, shorter)
+
+  claim {
+    growth = packed_after(0, longer).size - packed_after(0, shorter).size
+    0 <= growth <= 10 * (longer.size - shorter.size)
+  }
+
+  growth_after(0, shorter, 0, longer)
+}
+
+// The same, partway through the two lists. The longer one may be further along.
+proof fn growth_after(behind: Record, shorter: [Record], ahead: Record, longer: [Record]) {
+  require rises(shorter), rises(longer), includes(longer, shorter)
+  require behind <= ahead, longer.size == 0 or ahead <= longer[0]
+  decreases longer.size
+
+  claim {
+    growth = packed_after(ahead, longer).size - packed_after(behind, shorter).size
+    lead = if behind == ahead { 0 } else { varint_size(ahead - behind) }
+    -lead <= growth <= 10 * (longer.size - shorter.size)
+  }
+
+  if shorter.size > 0 { prove longer.has(shorter[0]) }
+  if longer.first() is some(next) {
+    sizes_of_gaps(behind, ahead, next)
+    if shorter.first() == next {
+      prove includes(longer[1..], shorter[1..])
+      growth_after(next, shorter[1..], next, longer[1..])
+    } else {
+      prove includes(longer[1..], shorter)
+      growth_after(behind, shorter, next, longer[1..])
+    }
+  }
+}
+
+spec fn varint_size(number: Int) -> Int { leb128.encoding(max(number, 0)).size }
+
+// A gap takes no less than its second part does, and no more than its two parts.
+proof fn sizes_of_gaps(low: Record, middle: Record, high: Record) {
+  require low <= middle <= high
+
+  claim varint_size(high - middle) <= varint_size(high - low) <= 10
+  claim varint_size(high - low) <= varint_size(middle - low) + varint_size(high - middle)
+
+  prove varint_size(high - low) == gap_size(low, high)
+  prove varint_size(high - middle) == gap_size(middle, high)
+  prove varint_size(middle - low) == gap_size(low, middle)
 }
 
 // Reading a varint gives the gap to the list's first record, and leaves the rest of the list.

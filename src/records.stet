@@ -9,6 +9,10 @@ pub spec fn rises(records: [Record]) -> Bool {
   }
 }
 
+pub spec fn includes(whole: [Record], part: [Record]) -> Bool {
+  every record in part { whole.has(record) }
+}
+
 // Returns the records that are in either list.
 pub fn union(a: [Record], b: [Record]) -> List<Record> {
   claim if rises(a) and rises(b) { rises(result) }
