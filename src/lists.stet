@@ -93,6 +93,23 @@ pub fn Stored.among(self, file: Pager, candidates: [Record]) -> List<Record> {
 
 // Changes the list's pages, and returns what's now to be kept beside the tag.
 pub fn Stored.change(self, edit file: Pager, delta: Delta) -> Stored {
+  // Either `store` asks the rule, or the rule would give this form to any list of this length.
+  claim if succeeds {
+    any store(_, old_form, _) returned stored { old_form == @form() and stored == result }
+      or every extent: Extent {
+        if extent.count == result.count() { forms.next_form(@form(), extent) == result.form() }
+      }
+  }
+
+  // Whichever way it goes, the form suits the count of records.
+  claim if succeeds {
+    match result {
+      :inline(list) => list.size <= 32
+      :page(count, _) => 16 < count <= 4088
+      :tree(count, _) => count > 204
+    }
+  }
+
   :tree(old_count, old_root) =
     self else return store(edit file, @form(), delta.apply(@dissolve(edit file)))
 
@@ -133,6 +150,8 @@ fn store(edit file: Pager, old_form: Form, take list: List<Record>) -> Stored {
   claim if succeeds {
     result.form() == forms.next_form(old_form, extent_of(old list))
   }
+
+  claim if succeeds { result.count() == old list.size }
 
   match forms.next_form(old_form, extent_of(list)) {
     :inline => :inline(list)

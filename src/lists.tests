@@ -72,3 +72,47 @@ test "an emptied list gives back all of its pages" {
   file = pager.open("index", :search)
   expect file.free_pages().size == Int(file.page_count()) - 2
 }
+
+// Runs of records, with sizes on each side of the limits between forms.
+table Run | count: Int | gap: Record {
+  one     | 1          | 1
+  sixteen | 16         | 1
+  dozens  | 33         | 1
+  sparse  | 260        | 1 << 54
+  half    | 2044       | 1
+  full    | 4088       | 1
+}
+
+type Start = Int where 0 <= it <= 20
+data Step { added: (Start, Run)?, removed: (Start, Run)? }
+type Steps = List<Step> where it.size <= 10
+
+fn records_in(run: (Start, Run)?) -> List<Record> {
+  if run is some((start, size)) { span(start, size.count, size.gap) } else { [] }
+}
+
+// This is the table in README.md.
+fn expected_form(current: Form, list: [Record]) -> Form {
+  bytes = packing.pack(list).size
+  match current {
+    _ if list.size <= 16 => :inline
+    :inline if list.size <= 32 => :inline
+    :tree if bytes > 2044 => :tree
+    _ if bytes > 4088 => :tree
+    else => :page
+  }
+}
+
+test "after every change, a list has the right records, count and form" (steps: Steps) {
+  var file = new_file(), stored = Stored.inline([]), model = Set<Record>()
+  for step in steps {
+    (added, removed) = (records_in(step.added), records_in(step.removed))
+    model = model.difference(Set.of(removed)).union(Set.of(added))
+    list = model.keys().sorted()
+    form = expected_form(stored.form(), list)
+
+    stored = stored.change(edit file, Delta.new(added, removed))
+    expect stored.read_all(file).items == list
+    expect stored.count() == list.size and stored.form() == form
+  }
+}
