@@ -23,11 +23,43 @@ pub fn Delta.new(take added: List<Record>, take removed: List<Record>) -> Delta 
   Delta { added, removed }
 }
 
+// Whether the record has the tag after these changes are made one at a time.
+pub spec fn is_tagged_after(changes: [Change], record: Record, was_tagged: Bool) -> Bool {
+  if changes.last_where(change => change.record == record) is some(last) {
+    last.is_add
+  } else {
+    was_tagged
+  }
+}
+
 // The last change to each record is the one that counts.
 pub fn Delta.of(take changes: List<Change>) -> Delta {
+  claim every record: Record, was_tagged: Bool {
+    result.leaves_tagged(record, was_tagged) == is_tagged_after(old changes, record, was_tagged)
+  }
+
   changes.sort_by(change => change.record)
+  prove every record: Record, was_tagged: Bool {
+    is_tagged_after(changes, record, was_tagged) == is_tagged_after(old changes, record, was_tagged)
+  }
+
   var added = List<Record>(), removed = List<Record>()
   for at, change in changes {
+    invariant every record: Record, was_tagged: Bool {
+      if at < changes.size and changes[at].record <= record {
+        not added.has(record) and not removed.has(record)
+      } else {
+        (added.has(record) or (was_tagged and not removed.has(record)))
+          == is_tagged_after(changes[..at], record, was_tagged)
+      }
+    }
+
+    invariant every record: Record, was_tagged: Bool {
+      if at < changes.size and changes[at].record < record {
+        is_tagged_after(changes[..at], record, was_tagged) == was_tagged
+      }
+    }
+
     if changes.get(at + 1)?.record == change.record { continue }
     if change.is_add { added.push(change.record) } else { removed.push(change.record) }
   }

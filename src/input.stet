@@ -28,6 +28,15 @@ pub fn Batch.add_line(edit self, line: [u8]) {
 }
 
 pub fn Batch.into_deltas(take self) -> Map<Tag, Delta> {
+  claim every tag: Tag { result.has(tag) == (old @changes).has(tag) }
+  claim every tag, changes in old @changes {
+    every record: Record, was_tagged: Bool {
+      result.get(tag) is some(delta)
+        and delta.leaves_tagged(record, was_tagged)
+          == deltas.is_tagged_after(changes, record, was_tagged)
+    }
+  }
+
   var by_tag = Map<Tag, Delta>()
   for tag, changes in take @changes { by_tag[tag] = Delta.of(changes) }
   by_tag
