@@ -1,9 +1,10 @@
 // What the commands do to an index. Each call takes the lock, and has given it up when it returns.
 import ./deltas { Delta }
 import ./directory { Entry }
+import ./lists { Stored }
 import ./pager { Pager }
 import ./pending { Pending }
-import ./records { Record }
+import ./records { Record, rises }
 import ./report { TagReport }
 import ./tags { Tag }
 
@@ -38,21 +39,69 @@ fn put_in_place(edit file: Pager, waiting: Pending) {
 pub fn find(folder: Path, wanted: [Tag]) -> List<Record> {
   require not wanted.is_empty()
 
+  // The answer is that of `intersect`, for the pending area and the entries of just these tags.
+  claim if succeeds {
+    any intersect(_, waiting, entries) returned found {
+      found == result
+        and any pending.load(_) returned loaded { identical(loaded, waiting) }
+        and any directory.look_up(_, asked) returned looked_up {
+          looked_up == entries and every tag: Tag { asked.has(tag) == wanted.has(tag) }
+        }
+    }
+  }
+
   file = pager.open(folder, :search)
   waiting = pending.load(file)
-  var entries = directory.look_up(file, in_order(wanted))
+  intersect(file, waiting, directory.look_up(file, in_order(wanted)))
+}
+
+// Every list that was read was in order, and had the record just if it's one of the `holders`.
+spec fn reads_agree(record: Record, holders: [Stored]) -> Bool {
+  every Stored.read_all(list, _) returned contents {
+    rises(contents.items) and contents.items.has(record) == holders.has(list)
+  }
+    and every Stored.among(list, _, candidates) returned found {
+      rises(found) and if candidates.has(record) { found.has(record) == holders.has(list) }
+    }
+}
+
+// Returns the records that have every entry's tag, once the pending changes are counted.
+fn intersect(file: Pager, waiting: Pending, entries: [Entry]) -> List<Record> {
+  claim every record: Record, holders: List<Stored> {
+    if succeeds and reads_agree(record, holders) {
+      rises(result)
+        and result.has(record) == every entry in entries {
+          waiting.leaves_tagged(entry.tag, record, holders.has(entry.list))
+        }
+    }
+  }
 
   // Only the shortest list is read whole. The others are asked about what's left of it.
-  entries.sort_by(entry => entry.list.count())
-  var found = waiting.delta_of(entries[0].tag).apply(entries[0].list.read_all(file).items)
-  for entry in entries[1..] {
+  by_size = entries.sorted_by(entry => entry.list.count())
+  var found = waiting.delta_of(by_size[0].tag).apply(by_size[0].list.read_all(file).items)
+  for at in 1..by_size.size {
+    invariant every record: Record, holders: List<Stored> {
+      if reads_agree(record, holders) {
+        rises(found)
+          and found.has(record) == every done in by_size[..at] {
+            waiting.leaves_tagged(done.tag, record, holders.has(done.list))
+          }
+      }
+    }
+
+    entry = by_size[at]
     found = waiting.delta_of(entry.tag).narrow(found, entry.list.among(file, found))
   }
 
   found
 }
 
-fn in_order(wanted: [Tag]) -> List<Tag> { Set.of(wanted).keys().sorted() }
+fn in_order(wanted: [Tag]) -> List<Tag> {
+  claim every tag: Tag { result.has(tag) == wanted.has(tag) }
+  claim result.strictly_sorted((a, b) => a < b)
+
+  Set.of(wanted).keys().sorted()
+}
 
 // Says how the tags are stored. With none, it reports on every tag that's stored or pending.
 pub fn show(folder: Path, wanted: [Tag]) -> List<TagReport> {

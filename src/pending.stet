@@ -11,9 +11,15 @@ pub type Pending { pub readonly deltas: Map<Tag, Delta> = Map() }
 
 pub fn Pending.empty() -> Pending { Pending {} }
 
-pub fn Pending.delta_of(self, tag: Tag) -> Delta { @deltas.get(tag) else Delta.new([], []) }
+pub fn Pending.delta_of(self, tag: Tag) -> Delta {
+  claim every record: Record, was_tagged: Bool {
+    result.leaves_tagged(record, was_tagged) == @leaves_tagged(tag, record, was_tagged)
+  }
 
-spec fn Pending.leaves_tagged(self, tag: Tag, record: Record, was_tagged: Bool) -> Bool {
+  @deltas.get(tag) else Delta.new([], [])
+}
+
+pub spec fn Pending.leaves_tagged(self, tag: Tag, record: Record, was_tagged: Bool) -> Bool {
   if @deltas.get(tag) is some(delta) { delta.leaves_tagged(record, was_tagged) } else { was_tagged }
 }
 
