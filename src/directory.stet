@@ -41,6 +41,12 @@ pub Entry is Item {
   }
 }
 
+spec fn is_in_order(entries: [Entry]) -> Bool {
+  every i in 0..entries.size {
+    every j in i + 1..entries.size { entries[i].tag < entries[j].tag }
+  }
+}
+
 // Returns an entry for each of the tags, which have to be in order. An unknown tag's list is empty.
 pub fn look_up(file: Pager, wanted: [Tag]) -> List<Entry> {
   root = file.directory() else return wanted.map(tag => entry_in([], tag))
@@ -53,6 +59,13 @@ pub fn look_up(file: Pager, wanted: [Tag]) -> List<Entry> {
 }
 
 fn entry_in(leaf: [Entry], tag: Tag) -> Entry {
+  claim result.tag == tag and (leaf.has(result) or result.list == :inline([]))
+  claim if is_in_order(leaf) {
+    every entry in leaf {
+      if entry.tag == tag { result == entry }
+    }
+  }
+
   at = leaf.partition_point(entry => entry.tag < tag)
   if at < leaf.size and leaf[at].tag == tag { leaf[at] } else { Entry { tag, list: :inline([]) } }
 }
@@ -68,10 +81,43 @@ pub fn put(edit file: Pager, entries: [Entry]) {
   file.set_directory(root)
 }
 
+// A changed tag has its new list, or no entry if that's empty. The other tags keep theirs.
+spec fn belongs(entry: Entry, leaf: [Entry], changed: [Entry]) -> Bool {
+  (changed.has(entry) and entry.list.count() > 0)
+    or (leaf.has(entry) and every other in changed { other.tag != entry.tag })
+}
+
+spec fn is_merged(merged: [Entry], leaf: [Entry], changed: [Entry]) -> Bool {
+  is_in_order(merged) and every entry: Entry { merged.has(entry) == belongs(entry, leaf, changed) }
+}
+
 fn merge(leaf: [Entry], changed: [Entry]) -> List<Entry> {
+  claim if is_in_order(leaf) and is_in_order(changed) { is_merged(result, leaf, changed) }
+
   var merged = List<Entry>(), at = 0
-  for entry in changed {
+  for done, entry in changed {
+    invariant if is_in_order(leaf) and is_in_order(changed) {
+      is_merged(merged, leaf[..at], changed[..done])
+        and (every kept in merged { done > 0 and kept.tag <= changed[done - 1].tag })
+        and (every k in 0..leaf.size {
+          (k < at) == (done > 0 and leaf[k].tag <= changed[done - 1].tag)
+        })
+    }
+
     while at < leaf.size and leaf[at].tag <= entry.tag {
+      invariant if is_in_order(leaf) and is_in_order(changed) {
+        is_in_order(merged)
+          and (every other: Entry {
+            merged.has(other)
+              == (belongs(other, leaf[..at], changed[..done]) and other.tag != entry.tag)
+          })
+          and (every kept in merged {
+            kept.tag < entry.tag and (at == leaf.size or kept.tag < leaf[at].tag)
+          })
+          and (every k in 0..at { leaf[k].tag <= entry.tag })
+          and (at == leaf.size or done == 0 or changed[done - 1].tag < leaf[at].tag)
+      }
+
       if leaf[at].tag != entry.tag { merged.push(leaf[at]) }
       at += 1
     }

@@ -11,14 +11,20 @@ import ./tags { Tag }
 // Makes all of the changes, or none. They wait in the pending area, unless they would overfill it.
 // Then they're drained along with what was waiting, in the same commit.
 pub fn change(folder: Path, take changes: Map<Tag, Delta>) {
+  claim before Pager.commit(_) { Pending.save returned true or put_in_place returned _ }
+  claim if succeeds { Pager.commit returned _ }
+  claim Pager.commit.calls.size <= 1
+
   var file = pager.open(folder, :change)
   var waiting = pending.load(file)
-  for tag, delta in take changes { waiting.add(tag, delta) }
+  waiting.add_all(changes)
   if not waiting.save(edit file) { put_in_place(edit file, waiting) }
   file.commit()
 }
 
 pub fn drain(folder: Path) {
+  claim Pager.commit.calls.size <= 1
+
   var file = pager.open(folder, :change)
   waiting = pending.load(file)
   if not waiting.deltas.is_empty() { put_in_place(edit file, waiting) }
@@ -26,6 +32,8 @@ pub fn drain(folder: Path) {
 }
 
 fn put_in_place(edit file: Pager, waiting: Pending) {
+  claim if succeeds { directory.put returned _ and pending.clear called }
+
   var entries = directory.look_up(file, waiting.deltas.keys().sorted())
   for edit entry in entries {
     entry.list = entry.list.change(edit file, waiting.deltas[entry.tag])

@@ -55,3 +55,21 @@ pub fn unseal(number: PageNumber, version: Version, kind: Kind, page: [u8]) -> [
   if Int(page.load_le16(4)) != Int(kind) { return none }
   page.slice(head_size, head_size + Int(page.load_le16(6)))
 }
+
+pub proof fn reads_back(number: PageNumber, version: Version, kind: Kind, payload: [u8]) {
+  require payload.size <= capacity
+
+  claim unseal(number, version, kind, seal(number, version, kind, payload)) == payload
+}
+
+// Whatever a page holds, it never passes for two versions or for two kinds.
+pub proof fn has_one_version(
+  number: PageNumber,
+  page: [u8],
+  a: (Version, Kind),
+  b: (Version, Kind),
+) {
+  require a != b
+
+  claim unseal(number, a.0, a.1, page) is none or unseal(number, b.0, b.1, page) is none
+}

@@ -38,6 +38,36 @@ pub fn Pending.add(edit self, tag: Tag, take later: Delta) {
   @deltas[tag] = if @deltas.get(tag) is some(earlier) { earlier.followed_by(later) } else { later }
 }
 
+// Adds the changes to several tags.
+pub fn Pending.add_all(edit self, take changes: Map<Tag, Delta>) {
+  claim every tag: Tag, record: Record, was_tagged: Bool {
+    before = (old self).leaves_tagged(tag, record, was_tagged)
+    @leaves_tagged(tag, record, was_tagged)
+      == if (old changes).get(tag) is some(later) {
+        later.leaves_tagged(record, before)
+      } else {
+        before
+      }
+  }
+
+  spec var done = 0
+  for changed, delta in take changes {
+    invariant every tag: Tag, record: Record, was_tagged: Bool {
+      before = (old self).leaves_tagged(tag, record, was_tagged)
+      @leaves_tagged(tag, record, was_tagged)
+        == if (old changes).entry_list()[..done].any(entry => entry.key == tag)
+            and (old changes).get(tag) is some(later) {
+              later.leaves_tagged(record, before)
+            } else {
+              before
+            }
+    }
+
+    @add(changed, delta)
+    spec done += 1
+  }
+}
+
 pub fn load(file: Pager) -> Pending { file.load(pending_page, :pending, decode) }
 
 // Returns false, and writes nothing, if the changes don't fit.
