@@ -12,7 +12,11 @@ fn make_index<E>(build: fn(edit Pager) -> List<Stored> fails E) {
   pager.create("index")
   var file = pager.open("index", :change)
   stored = build(edit file)
-  directory.put(edit file, List.filled_by(stored.size, i => Entry { tag: "{i}", list: stored[i] }))
+  directory.put(edit file, List.filled_by(stored.size, i => Entry {
+    tag: i.zero_pad(3),
+    list: stored[i],
+  }))
+
   file.commit()
 }
 
@@ -23,6 +27,12 @@ fn add_page(edit file: Pager, count: Size) -> Stored {
 test "a sound index passes" {
   make_index((edit file) => [add_page(edit file, 17), :inline([1])])
   expect check("index") == Summary { tag_count: 2, page_count: 4, free_count: 0, pending_count: 0 }
+}
+
+test "the ledger's pages are accounted for" {
+  make_index((edit file) => List.filled_by(500, _ => add_page(edit file, 17)))
+  expect pager.open("index", :search).ledger_pages().size == 2
+  expect check("index").tag_count == 500
 }
 
 test "a page that nothing uses is found" {

@@ -58,3 +58,17 @@ test "a damaged journal is reported, and isn't applied" {
   expect recover("index", open_file()) fails Damaged.journal
   expect io.read("index/pages") == old_file
 }
+
+test "a journal that's cut short is reported" {
+  make_old_file()
+  saved = Journal { old_page_count: 1, new_pages: Map() }.encode()
+  io.save("index/journal", saved[..each(0, 3, 4, saved.size - 1)])
+  expect load("index") fails Damaged.journal
+}
+
+test "a journal that can't be read isn't taken to be missing" {
+  make_old_file()
+  io.save("index/journal", Journal { old_page_count: 2, new_pages: Map() }.encode())
+  Fs.denied = ["index/journal"]
+  expect load("index") fails io.Error { reason: :denied, .. }
+}

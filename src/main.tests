@@ -502,3 +502,16 @@ test "a change that's waiting goes before the searches that come after it" with 
     expect search.stdout() == "1\n"
   })
 }
+
+// Otherwise a slow one could empty an index that another had made and filled meanwhile.
+test "init waits until it has the folder to itself" with scenarios {
+  scenarios.run(main, autostart: false, () => {
+    io.make_folders("idx")
+    other = io.lock("idx/", shared: true)
+    init = start_command("idx init")
+    expect init.wait_for_exit(1s) is none and read_file_bytes("idx/pages") is none
+
+    _ = take other
+    expect init.wait_for_exit(1s) == 0
+  })
+}

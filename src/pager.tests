@@ -60,6 +60,13 @@ test "a search reads through an unfinished journal, and leaves the files alone" 
   expect io.list_names("index") == ["pages"]
 }
 
+test "a header that a cut-off commit has torn is read from the journal" {
+  make_index()
+  leave_unfinished("c")
+  io.open_to_write("index/pages").write_at(0, List.filled(512, u8(0xff)))
+  for access in Access.all { expect open("index", access).text_at(2) == "c" }
+}
+
 test "a journal that comes back after a later commit is damage, and isn't applied" {
   make_index()
   leave_unfinished("c")
@@ -93,6 +100,19 @@ test "a page that the file doesn't have is damage" {
   pager = open("index", :search)
   expect pager.text_at(3) fails Damaged.page(3)
   expect pager.text_at(4) fails Damaged.page(4)
+}
+
+test "a sound page that's past the header's count is damage" {
+  make_index()
+  io.open_to_write("index/pages").write_at(4 * page_size, pages.seal(4, 0, :packed, "left over"))
+  expect open("index", :search).text_at(4) fails Damaged.page(4)
+}
+
+test "a file that has all the pages it can have refuses another" {
+  make_index()
+  var pager = open("index", :change)
+  pager.header.page_count = PageNumber.max_value()
+  expect pager.add(:packed, "c") fails io.Error { reason: :too_large, .. }
 }
 
 test "an index isn't made by accident, or over other files" {
