@@ -45,18 +45,13 @@ pub fn Delta.of(take changes: List<Change>) -> Delta {
 
   var added = List<Record>(), removed = List<Record>()
   for at, change in changes {
+    // A record is settled once the last of its changes is behind us.
     invariant every record: Record, was_tagged: Bool {
       if at < changes.size and changes[at].record <= record {
         not added.has(record) and not removed.has(record)
       } else {
         (added.has(record) or (was_tagged and not removed.has(record)))
           == is_tagged_after(changes[..at], record, was_tagged)
-      }
-    }
-
-    invariant every record: Record, was_tagged: Bool {
-      if at < changes.size and changes[at].record < record {
-        is_tagged_after(changes[..at], record, was_tagged) == was_tagged
       }
     }
 

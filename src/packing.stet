@@ -15,9 +15,7 @@ pub spec fn packed_after(previous: Record, list: [Record]) -> List<u8> {
 
 // Returns how many bytes `record` takes after `previous`, which is 0 at the start of a list.
 pub fn gap_size(previous: Record, record: Record) -> Int {
-  claim record >= previous and result == leb128.encoding(record - previous).size by {
-    unfold leb128.encoding 10
-  }
+  claim record >= previous and result == leb128.encoding(record - previous).size
 
   max(1, Int((record - previous).bit_width()).ceil_div(7))
 }
@@ -26,9 +24,7 @@ pub fn packed_size(list: [Record]) -> Int {
   claim result == packed_after(0, list).size
 
   var size = 0, previous: Record = 0
-  for at, record in list {
-    invariant size + packed_after(previous, list[at..]).size == packed_after(0, list).size
-
+  for record in list {
     size += gap_size(previous, record)
     previous = record
   }
@@ -41,9 +37,7 @@ pub fn pack(list: [Record]) -> List<u8> {
   claim result == packed_after(0, list)
 
   var bytes = List<u8>(), previous: Record = 0
-  for at, record in list {
-    invariant bytes + packed_after(previous, list[at..]) == packed_after(0, list)
-
+  for record in list {
     leb128.put(edit bytes, record - previous)
     previous = record
   }
@@ -60,20 +54,13 @@ pub fn unpack(bytes: [u8]) -> List<Record>? {
 
   var list = List<Record>(), previous: Record = 0, at = 0
   while at < bytes.size {
-    invariant rises(list) and every done in list { done <= previous }
     invariant 0 <= at <= bytes.size and previous == (list.last() else 0)
+
+    // What has been read is the start of the list that was packed, and the bytes left are the rest.
     invariant every whole: List<Record> {
       if rises(whole) and bytes == packed_after(0, whole) {
         list.is_prefix_of(whole) and bytes[at..] == packed_after(previous, whole[list.size..])
       }
-    }
-
-    prove every whole: List<Record> {
-      if rises(whole) and bytes == packed_after(0, whole) {
-        list.size < whole.size and starts_with_gap(bytes[at..], previous, whole[list.size..])
-      }
-    } by {
-      first_gap_reads_back(previous, whole[list.size..])
     }
 
     gap = try leb128.read(bytes, edit at)
@@ -117,14 +104,11 @@ proof fn growth_after(behind: Record, shorter: [Record], ahead: Record, longer: 
     -lead <= growth <= 10 * (longer.size - shorter.size)
   }
 
-  if shorter.size > 0 { prove longer.has(shorter[0]) }
   if longer.first() is some(next) {
     sizes_of_gaps(behind, ahead, next)
     if shorter.first() == next {
-      prove includes(longer[1..], shorter[1..])
       growth_after(next, shorter[1..], next, longer[1..])
     } else {
-      prove includes(longer[1..], shorter)
       growth_after(behind, shorter, next, longer[1..])
     }
   }
@@ -142,25 +126,6 @@ proof fn sizes_of_gaps(low: Record, middle: Record, high: Record) {
   prove varint_size(high - low) == gap_size(low, high)
   prove varint_size(high - middle) == gap_size(middle, high)
   prove varint_size(middle - low) == gap_size(low, middle)
-}
-
-// Reading a varint gives the gap to the list's first record, and leaves the rest of the list.
-spec fn starts_with_gap(bytes: [u8], previous: Record, list: [Record]) -> Bool {
-  end = leb128.end(bytes, 0)
-  list.size > 0
-    and end > 0
-    and previous + leb128.first(bytes) == list[0]
-    and bytes[end..] == packed_after(list[0], list[1..])
-}
-
-proof fn first_gap_reads_back(previous: Record, list: [Record]) {
-  claim if list.size > 0 and previous <= list[0] {
-    starts_with_gap(packed_after(previous, list), previous, list)
-  }
-
-  if list.size > 0 and previous <= list[0] {
-    leb128.reads_back(packed_after(previous, list), u64(list[0] - previous))
-  }
 }
 
 // Appends a field whose size varies, after that size.
