@@ -1,6 +1,15 @@
 # Notes
 
 ## Open questions about the spec
+- **Is an index that was rolled back "damaged"?** Rule 7 can only go by what's in the folder. An
+  older copy of any one page is reported, and so is an older journal. These can't be seen, and don't
+  count as damage here:
+  - The first two pages are both put back as they were at one moment, as in a restore from a backup.
+    A command then answers as of that moment, or reports damage if it reads a page that's newer.
+  - A page comes from another index, or from a copy of this one that has gone its own way, and has
+    the same number and version.
+  - A page and its older copy were both written before pages had versions.
+  - Damage happens to leave a 32-bit checksum right.
 - **What is a list's "size"?** A list leaves the inline form by its count of records. It leaves its
   page when its packed bytes no longer fit there, since a limit by count would have to allow for
   the worst packing, and would leave most pages nine tenths empty.
@@ -30,5 +39,9 @@
 - A list only changes form in a drain. `show` counts the records that are in place, and gives the
   pending changes apart.
 - A change that fails because of the disk may still have been made. It's safe to run it again.
+- Searches run side by side. A change that's next in line keeps later searches waiting until it's
+  done.
+- An index from before pages had versions (`tagindex 1`) is read as it is. After its first change,
+  the program that made it reports it as damaged.
 - A change holds its input and its new pages in memory, and a search holds its shortest list.
 - Freed pages are used again, but the file never shrinks. It can have 2^32 - 1 pages, or 16 TiB.

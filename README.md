@@ -24,7 +24,7 @@ index's folder.
     photo: tree, 3000000 records, 740 pages, 3 levels
     sunset: inline, 4 records; pending +1 -1
     $ tagindex idx check
-    ok: stored tags 3, pending changes 3, pages 744, free pages 0
+    ok: stored tags 3, pending changes 3, pages 746, free pages 0
 
 | Command | What it does |
 |-|-|
@@ -43,7 +43,8 @@ or the disk fails, 2 for bad input, and 3 for a damaged index.
 ## How it's stored
 The file `pages` is made of checksummed pages of 4,096 bytes: a header, the pending area, a B+tree
 of the tags, and their lists. A list is packed as the gaps between its records, which take from one
-to ten bytes each.
+to ten bytes each. A page's checksum includes its version, which is the count of the commit that
+wrote it. A ledger, whose top is in the header, says which version each page has to have.
 
 | Form | A list moves up from it | A list comes back to it |
 |-|-|-|
@@ -60,23 +61,57 @@ they take 3 MB on disk if they're consecutive. A search reads its shortest list,
 leaves of the others that could match.
 
 ## What's proved
-- Laying changes over a sorted list gives exactly the right records, sorted and without repeats.
-  So does narrowing a search by one more tag, given that tag's stored records.
-- Applying two runs of changes in turn gives the same list as merging them first, as the pending
-  area does. Adding one tag's changes to that area leaves the other tags' alone.
-- The rule that picks a form keeps to the limits above. Adding and removing one record, however
-  often, changes its answer at most once, and a list that has left a form needs more than 16 records
-  to go back. This takes a record to be at most ten bytes of a list, which is only tested.
-- What's saved as the pending area fits on its page.
+**Searches**
+- A search looks up just the tags that it was given. It returns exactly the records that have all of
+  them, with the pending changes counted, sorted and without repeats. This takes it that the lookup
+  finds each tag's list, and that reading a list gives its records in order, which is only tested.
+- A packed list reads back as it was, and takes the bytes that were worked out for it. A page's
+  payload reads back from that page.
+- A leaf of tags that's in order gives the right entry for a tag. Changing some of its tags keeps
+  the other entries, and the order. Finding the right leaf is only tested.
+
+**Changes**
+- A batch's changes to a tag come to the same as making them one at a time. Reading its lines is
+  only tested.
+- Adding changes to the pending area comes to the same as making them after those that were
+  waiting, and leaves other tags alone. What's saved as that area fits on its page.
+- Applying two runs of changes to a list in turn gives the same list as merging them first. So a
+  drain between them doesn't show, if it stores that list, which is only tested.
+- A change commits at most once, only after it has saved or drained the pending area, and it only
+  succeeds if the commit does.
 - Only the journal's code writes in place, and only after its save has succeeded. It removes the
   journal only after a sync has. That the journal holds the right pages is only tested.
 
+**Forms**
+- The rule that picks a form keeps to the limits above. Adding and removing one record, however
+  often, changes its answer at most once, and a list that has left a form needs more than 16 records
+  to go back. That holds for any record numbers, since one adds at most ten bytes to a packed list.
+- A changed list always gets the form that the rule picks. For a long tree this goes by the count
+  that's kept beside the tag. That the count is right is only tested.
+
+**Damage**
+- No page passes its checksum as two different versions. That the ledger has each page's latest
+  version is only tested.
+
+## What's checked as it runs
+- Every page that's read has to have the right checksum, number, kind and version.
+- A journal has to have the right checksum, and be that of the file's last commit or its next.
+- A list that's read whole has to match its count, and a tree's nodes have to be in order and agree
+  with their links.
+- `check` also sees that each page has exactly one use, and that each list's form suits it.
+
+NOTES.md says what these can't see.
+
 ## What's only tested
-- That pages, trees and the pending area give back what was put in them, that whole searches are
-  right, and that a changed list is always given the form that the rule picks. These are compared
-  with plain sets on generated runs, tried at each limit, and run on three million records.
+- That trees, the ledger and the saved pending area give back what was put in them, and that whole
+  commands are right, from their input to what they print. These are compared with plain sets and
+  maps on generated runs, tried at each limit, and run on three million records.
 - That a change is all or nothing, and that searches don't notice a drain. A kill, a power cut and
-  a failing disk are simulated at each file operation, and the built program is killed as it drains.
-- That commands that run at once act as if they took turns.
-- That damage is reported. Each page's checksum is checked whenever it's read. That doesn't notice a
-  page that was replaced by an older copy of itself.
+  a failing disk are simulated at each file operation, in `add`, `remove`, `batch` and `drain`, also
+  while the tree of tags splits and merges. The built program is killed as it drains.
+- That commands that run at once act as if they took turns, and that later searches can't keep out
+  a change that's waiting.
+- That a search reads only its shortest list whole.
+- That damage is reported: a flipped bit or an older copy of each page, a file that's cut short, an
+  older journal, and sound pages that form a misordered tree or a looping free list.
+- That a file from before pages had versions can still be searched and changed.
