@@ -146,6 +146,16 @@ test "only init makes an index, and it keeps one that's there" with scenarios {
   })
 }
 
+test "the folder can be named in any of the usual ways" with scenarios {
+  folder = each("./idx", "idx/", "idx//", "idx/.", "idx/./", "idx/../idx")
+  with_index(() => {
+    expect run_command("{folder} init") == CommandResult {}
+    expect run_command("{folder} add a 1") == CommandResult {}
+    expect run_command("{folder} find a") == CommandResult { stdout: "1\n" }
+    expect output_of("find a") == "1\n"
+  })
+}
+
 test "damage to any page is reported, and never gives a wrong answer" with scenarios {
   with_index(() => {
     change("add few 1 2 3")
