@@ -80,7 +80,7 @@ fn path_in(folder: Path) -> Path { "{folder}/pages" }
 // Makes an empty index, or else makes sure of the one that's there.
 pub fn create(folder: Path) {
   io.make_folders(folder)
-  turn = io.lock("{folder}/")
+  turn = io.Folder.open_to_edit(folder).lock()
   if io.exists(path_in(folder)) {
     io.sync_parent(path_in(folder))  // Its maker may have been killed before the name was durable.
     _ = take turn
@@ -96,7 +96,7 @@ pub fn create(folder: Path) {
 // Searches share the file's lock, and a change has it alone. Everyone waits for it while holding
 // the folder's, so that a stream of searches can't keep a change out.
 fn open_locked(folder: Path, access: Access) -> io.File {
-  _turn = io.lock("{folder}/")
+  _turn = io.Folder.open_to_edit(folder).lock()
   file = match access {
     :search => io.open(path_in(folder))
     :change => io.open_to_write(path_in(folder), create: false)
