@@ -525,3 +525,30 @@ test "init waits until it has the folder to itself" with scenarios {
     expect init.wait_for_exit(1s) == 0
   })
 }
+
+test "a change that's under way leaves alone an index that takes its folder's name" with scenarios {
+  with_index(() => {
+    change("add red 1")
+    expect run_command("next init") == CommandResult {}
+    expect run_command("next add red 2") == CommandResult {}
+
+    // The change has opened its index, and is waiting for a long search.
+    reading = io.open("idx/pages")
+    reading.lock(shared: true)
+    add = start_command("idx add blue 3")
+    expect add.wait_for_exit(1s) is none
+
+    io.rename("idx", "retired")
+    io.rename("next", "idx")
+    simulate(() => {
+      reading.unlock()
+      _ = add.wait_for_exit(1m)
+    })
+
+    expect output_of("find red") == "2\n" and output_of("find blue") == ""
+    expect run_command("retired find red") == CommandResult { stdout: "1\n" }
+    if add.wait_for_exit(1s) == 0 {
+      expect run_command("retired find blue") == CommandResult { stdout: "3\n" }
+    }
+  })
+}
