@@ -17,6 +17,14 @@ import ./tags { Tag }
 claim never uses io.File.resize except [journal.Journal.commit, journal.recover]
 claim never uses io.File.write_at except [journal.Journal.commit, journal.recover]
 
+// Files are only reached through an open folder, and never by a path, which may have come to name
+// another index.
+claim never uses files except [
+  io.Folder.open_or_create, io.Folder.open_to_edit, io.Folder.lock, io.Folder.exists,
+  io.Folder.open, io.Folder.open_to_write, io.Folder.read, io.Folder.save, io.Folder.remove,
+  io.Folder.sync, io.File.lock, io.File.read_exact, io.File.write_at, io.File.resize, io.File.sync,
+]
+
 // Keeps an index of which records have which tags, in the folder INDEX.
 data Options { index: cli.File, command: Command }
 
@@ -37,6 +45,9 @@ Options is cli.Cli { index as "INDEX", command as "COMMAND" }
 data BadLine { number: Int, problem: Problem }
 
 fn run(folder: Path, command: Command) {
+  // The path is only followed once, so a command stays with one index.
+  claim io.Folder.open_or_create.calls.size + io.Folder.open_to_edit.calls.size <= 1
+
   match command {
     :init => pager.create(folder)
     :add(tag, words) => change_tag(folder, tag_of(tag), Delta.new(records_of(words), []))
