@@ -41,6 +41,8 @@
 - A change that fails because of the disk may still have been made. It's safe to run it again.
 - Searches run side by side. A change that's next in line keeps later searches waiting until it's
   done.
+- To replace an index that's in use, rename its whole folder. A command that's under way stays with
+  the old one. The folder may be a symbolic link, but the files in it may not.
 - An index from before pages had versions (`tagindex 1`) is read as it is. After its first change,
   the program that made it reports it as damaged.
 - A change holds its input and its new pages in memory, and a search holds its shortest list.

@@ -24,35 +24,35 @@ pub Unfinished is Shown {
   }
 }
 
-pub fn path_in(folder: Path) -> Path { "{folder}/journal" }
+pub const file_name = "journal"
 
 // Returns the journal of a change that was interrupted, if there is one.
-pub fn load(folder: Path) -> Journal? {
-  claim if succeeds and result is not none { io.sync_parent returned _ }
+pub fn load(folder: io.Folder) -> Journal? {
+  claim if succeeds and result is not none { io.Folder.sync returned _ }
 
-  saved = io.read(path_in(folder)) catch io.Error { reason: :missing, .. } { return none }
+  saved = folder.read(file_name) catch io.Error { reason: :missing, .. } { return none }
   if saved.size < 4 or saved.load_le32(0) != crc.crc32c(0, saved[4..]) { fail Damaged.journal }
   journal = bytes.try_decode<Journal>(saved[4..]) else fail Damaged.journal
 
   // Its writer may have been killed before the name was durable.
-  io.sync_parent(path_in(folder))
+  folder.sync()
   journal
 }
 
 // Makes the change to `file`. The caller holds the exclusive lock, and has called `recover`.
-pub fn Journal.commit(self, folder: Path, file: io.File) {
-  claim before io.File.write_at(_, _, _) { io.save returned _ }
-  claim before io.File.resize(_, _) { io.save returned _ }
-  claim if succeeds { io.save returned _ and io.File.sync returned _ }
+pub fn Journal.commit(self, folder: io.Folder, file: io.File) {
+  claim before io.File.write_at(_, _, _) { io.Folder.save returned _ }
+  claim before io.File.resize(_, _) { io.Folder.save returned _ }
+  claim if succeeds { io.Folder.save returned _ and io.File.sync returned _ }
 
-  io.save(path_in(folder), @encode())
+  folder.save(file_name, @encode())
   @put_in_place(folder, file) catch cause { fail Unfinished { cause } }
 }
 
 // Finishes a change that was interrupted. The caller holds the exclusive lock.
-pub fn recover(folder: Path, file: io.File) {
-  claim before io.File.write_at(_, _, _) { io.sync_parent returned _ }
-  claim before io.File.resize(_, _) { io.sync_parent returned _ }
+pub fn recover(folder: io.Folder, file: io.File) {
+  claim before io.File.write_at(_, _, _) { io.Folder.sync returned _ }
+  claim before io.File.resize(_, _) { io.Folder.sync returned _ }
 
   if load(folder) is some(journal) { journal.put_in_place(folder, file) }
 }
@@ -65,8 +65,11 @@ fn Journal.encode(self) -> List<u8> {
 }
 
 // This can be repeated any number of times.
-fn Journal.put_in_place(self, folder: Path, file: io.File) {
-  claim before io.remove(_, _) { io.File.sync returned _ and io.File.write_at never failed }
+fn Journal.put_in_place(self, folder: io.Folder, file: io.File) {
+  claim before io.Folder.remove(_, _, _) {
+    io.File.sync returned _ and io.File.write_at never failed
+  }
+
   claim before io.File.write_at(_, _, _) { io.File.sync never called }
 
   // Blocks that were added before a failed sync may never reach the disk, even if they're written
@@ -80,5 +83,5 @@ fn Journal.put_in_place(self, folder: Path, file: io.File) {
 
   // If a power cut brings the journal back, it's harmless to repeat. No page changes again until
   // the next journal has durably taken its name.
-  io.remove(path_in(folder), durable: false)
+  folder.remove(file_name, durable: false)
 }

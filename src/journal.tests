@@ -12,11 +12,12 @@ fn make_old_file() {
   io.save("index/pages", old_file)
 }
 
+fn open_folder() -> io.Folder { io.Folder.open_to_edit("index") }
 fn open_file() -> io.File { io.open_to_write("index/pages", create: false) }
 
 fn commit_change() {
   new_pages = Map.of_pairs([(PageNumber(2), page_of(4)), (PageNumber(1), page_of(3))])
-  Journal { old_page_count: 2, new_pages }.commit("index", open_file())
+  Journal { old_page_count: 2, new_pages }.commit(open_folder(), open_file())
 }
 
 test "a commit changes the file, and leaves no journal" {
@@ -33,7 +34,7 @@ test "after a power cut at any point, recovery gives the old file or the new one
   commit_change() catch _ { is_done = false }
   Disk.restart(each(0..10))
 
-  recover("index", open_file())
+  recover(open_folder(), open_file())
   contents = io.read("index/pages")
   expect contents == new_file or (not is_done and contents == old_file)
 }
@@ -44,7 +45,7 @@ test "a change whose pages fail to sync is finished by the next run" {
   expect commit_change() fails Unfinished { .. }
   Disk.syncs_before_failure = none
 
-  recover("index", open_file())
+  recover(open_folder(), open_file())
   Disk.restart(each(0..10))
   expect io.read("index/pages") == new_file
 }
@@ -55,7 +56,7 @@ test "a damaged journal is reported, and isn't applied" {
   saved[each(0, saved.size - 1)] ^= 1
   io.save("index/journal", saved)
 
-  expect recover("index", open_file()) fails Damaged.journal
+  expect recover(open_folder(), open_file()) fails Damaged.journal
   expect io.read("index/pages") == old_file
 }
 
@@ -63,12 +64,12 @@ test "a journal that's cut short is reported" {
   make_old_file()
   saved = Journal { old_page_count: 1, new_pages: Map() }.encode()
   io.save("index/journal", saved[..each(0, 3, 4, saved.size - 1)])
-  expect load("index") fails Damaged.journal
+  expect load(open_folder()) fails Damaged.journal
 }
 
 test "a journal that can't be read isn't taken to be missing" {
   make_old_file()
   io.save("index/journal", Journal { old_page_count: 2, new_pages: Map() }.encode())
   Fs.denied = ["index/journal"]
-  expect load("index") fails io.Error { reason: :denied, .. }
+  expect load(open_folder()) fails io.Error { reason: :denied, .. }
 }

@@ -20,9 +20,21 @@ claim never uses io.File.write_at except [journal.Journal.commit, journal.recove
 // Files are only reached through an open folder, and never by a path, which may have come to name
 // another index.
 claim never uses files except [
-  io.Folder.open_or_create, io.Folder.open_to_edit, io.Folder.lock, io.Folder.exists,
-  io.Folder.open, io.Folder.open_to_write, io.Folder.read, io.Folder.save, io.Folder.remove,
-  io.Folder.sync, io.File.lock, io.File.read_exact, io.File.write_at, io.File.resize, io.File.sync,
+  io.make_folders,
+  io.Folder.open_to_edit,
+  io.Folder.lock,
+  io.Folder.exists,
+  io.Folder.open,
+  io.Folder.open_to_write,
+  io.Folder.read,
+  io.Folder.save,
+  io.Folder.remove,
+  io.Folder.sync,
+  io.File.lock,
+  io.File.read_exact,
+  io.File.write_at,
+  io.File.resize,
+  io.File.sync,
 ]
 
 // Keeps an index of which records have which tags, in the folder INDEX.
@@ -45,8 +57,8 @@ Options is cli.Cli { index as "INDEX", command as "COMMAND" }
 data BadLine { number: Int, problem: Problem }
 
 fn run(folder: Path, command: Command) {
-  // The path is only followed once, so a command stays with one index.
-  claim io.Folder.open_or_create.calls.size + io.Folder.open_to_edit.calls.size <= 1
+  // The folder is only opened once, so a command stays with one index.
+  claim io.Folder.open_to_edit.calls.size <= 1
 
   match command {
     :init => pager.create(folder)

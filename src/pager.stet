@@ -12,6 +12,7 @@ import io
 import ./journal { Journal }
 import ./pages { Damaged, Kind, PageNumber, Version, page_size }
 
+const file_name = "pages"
 const header_page: PageNumber = 0
 pub const pending_page: PageNumber = 1
 pub const fixed_pages = [header_page, pending_page]
@@ -40,7 +41,7 @@ pub NoIndex is Shown {
 }
 
 pub type Pager {
-  folder: Path,
+  folder: io.Folder,  // This is still the same folder, if its name has gone to another.
   file: io.File,
   access: Access,
   saved_header: Header,
@@ -75,31 +76,30 @@ fn decode_header(payload: [u8]) -> Header? {
   header
 }
 
-fn path_in(folder: Path) -> Path { "{folder}/pages" }
-
 // Makes an empty index, or else makes sure of the one that's there.
-pub fn create(folder: Path) {
-  io.make_folders(folder)
-  turn = io.Folder.open_to_edit(folder).lock()
-  if io.exists(path_in(folder)) {
-    io.sync_parent(path_in(folder))  // Its maker may have been killed before the name was durable.
+pub fn create(path: Path) {
+  io.make_folders(path)
+  folder = io.Folder.open_to_edit(path)
+  turn = folder.lock()
+  if folder.exists(file_name) {
+    folder.sync()  // Its maker may have been killed before the name was durable.
     _ = take turn
-    _ = open(folder, :search)
+    _ = open_in(folder, :search)
   } else {
     // A journal that has lost its pages would be applied to the new ones.
-    if io.exists(journal.path_in(folder)) { fail Damaged.journal }
+    if folder.exists(journal.file_name) { fail Damaged.journal }
     header = pages.seal(header_page, 0, :header, Header {}.encode())
-    io.save(path_in(folder), header + pages.seal(pending_page, 0, :pending, []))
+    folder.save(file_name, header + pages.seal(pending_page, 0, :pending, []))
   }
 }
 
 // Searches share the file's lock, and a change has it alone. Everyone waits for it while holding
 // the folder's, so that a stream of searches can't keep a change out.
-fn open_locked(folder: Path, access: Access) -> io.File {
-  _turn = io.Folder.open_to_edit(folder).lock()
+fn open_locked(folder: io.Folder, access: Access) -> io.File {
+  _turn = folder.lock()
   file = match access {
-    :search => io.open(path_in(folder))
-    :change => io.open_to_write(path_in(folder), create: false)
+    :search => folder.open(file_name)
+    :change => folder.open_to_write(file_name, create: false)
   }
 
   file.lock(shared: access is :search)
@@ -122,9 +122,14 @@ fn is_journal_of(file: io.File, unfinished: Journal) -> Bool {
   in_journal == in_file or in_journal == in_file +% 1
 }
 
+pub fn open(path: Path, access: Access) -> Pager {
+  folder = io.Folder.open_to_edit(path) catch io.Error { reason: :missing, .. } { fail NoIndex {} }
+  open_in(folder, access)
+}
+
 // If a commit was interrupted, a change first finishes it. A search reads through its journal
 // instead, and so never has to write.
-pub fn open(folder: Path, access: Access) -> Pager {
+fn open_in(take folder: io.Folder, access: Access) -> Pager {
   file = open_locked(folder, access) catch io.Error { reason: :missing, .. } { fail NoIndex {} }
   var new_pages = Map<PageNumber, List<u8>>()
   if journal.load(folder) is some(unfinished) {

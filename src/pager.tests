@@ -254,7 +254,8 @@ test "a journal in the first layout is still finished" {
   make_first_layout()
   new_pages = Map.of_pairs([(pending_page, pages.seal(pending_page, 0, :pending, "new"))])
   change = Journal { old_page_count: 2, new_pages }
-  expect change.commit("index", io.open("index/pages")) fails journal.Unfinished { .. }
+  folder = io.Folder.open_to_edit("index")
+  expect change.commit(folder, io.open("index/pages")) fails journal.Unfinished { .. }
   for access in Access.all {
     expect open("index", access).pending_payload() == "new".bytes
   }
