@@ -203,6 +203,21 @@ test "an older copy of the header or of the pending page is reported" with scena
   })
 }
 
+test "the first two pages of an empty index don't pass for those of a full one" with scenarios {
+  with_index(() => {
+    empty = pages_file()
+    change("add a -", lines(1, 9000))
+    damaged = concat([empty, pages_file()[empty.size..]])
+    write_file("idx/pages", damaged)
+    for command in ["find a", "show", "check", "add b 1", "drain", "init"] {
+      expect run_command("idx {command}")
+        == failure(3, "the index is damaged: it has more than the 2 pages that its header counts")
+    }
+
+    expect pages_file() == damaged
+  })
+}
+
 test "an older copy of a list's page is reported, though its count is the same" with scenarios {
   with_index(() => {
     change("add a -", lines(1, 100))
