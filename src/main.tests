@@ -264,21 +264,26 @@ fn numbers_of(start: Int, run: Run) -> List<Int> {
 
 fn text_of(numbers: [Int]) -> Text { numbers.map(number => "{number}\n").join("") }
 
+fn Step.run(self) {
+  match self {
+    :add(color, start, run) => change("add {color.name} -", text_of(numbers_of(start, run)))
+    :remove(color, start, run) => change("remove {color.name} -", text_of(numbers_of(start, run)))
+    :drain => change("drain")
+  }
+}
+
 test "searches agree with plain sets after every step" (steps: Steps) with scenarios {
   set_time_limit(120s)
   with_index(() => {
     var model = Map.of(Color.all, color => (color.name, Set<Int>()))
     for step in steps {
+      step.run()
       match step {
-        :add(color, start, run) => {
-          change("add {color.name} -", text_of(numbers_of(start, run)))
-          model[color.name].extend(numbers_of(start, run))
-        }
+        :add(color, start, run) => model[color.name].extend(numbers_of(start, run))
         :remove(color, start, run) => {
-          change("remove {color.name} -", text_of(numbers_of(start, run)))
           model[color.name] = model[color.name].difference(Set.of(numbers_of(start, run)))
         }
-        :drain => change("drain")
+        :drain => {}
       }
 
       for search in ["red", "green", "blue", "red green", "blue green red"] {
@@ -289,6 +294,30 @@ test "searches agree with plain sets after every step" (steps: Steps) with scena
     }
 
     expect output_of("check").starts_with("ok")
+  })
+}
+
+// A copy that's made in place, and is cut off, leaves one file's first pages and another's last.
+test "check only passes a file that was once the index, and no change shortens one" (steps: Steps)
+    with scenarios {
+  set_time_limit(120s)
+  with_index(() => {
+    var history: List<List<u8>> = [pages_file()]
+    for step in steps {
+      step.run()
+      history.push(pages_file())
+    }
+
+    current = pages_file()
+    for earlier in history {
+      for page_count in [1, 2, earlier.size / 4096] {
+        mixed = concat([earlier[..page_count * 4096], current[page_count * 4096..]])
+        write_file("idx/pages", mixed)
+        expect run_command("idx check").exit_code == if history.has(mixed) { 0 } else { 3 }
+        _ = run_command("idx add red 1")
+        expect pages_file().size >= mixed.size
+      }
+    }
   })
 }
 
