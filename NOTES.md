@@ -5,7 +5,8 @@
   older copy of any one page is reported, and so is an older journal. These can't be seen, and don't
   count as damage here:
   - The first two pages are both put back as they were at one moment, as in a restore from a backup.
-    A command then answers as of that moment, or reports damage if it reads a page that's newer.
+    If the file hasn't grown since, a command answers as of that moment, or reports damage if it
+    reads a page that's newer, as `check` does.
   - A page comes from another index, or from a copy of this one that has gone its own way, and has
     the same number and version.
   - A page and its older copy were both written before pages had versions.
@@ -46,4 +47,5 @@
 - An index from before pages had versions (`tagindex 1`) is read as it is. After its first change,
   the program that made it reports it as damaged.
 - A change holds its input and its new pages in memory, and a search holds its shortest list.
+- A file that's longer than its header says counts as damaged, for every command.
 - Freed pages are used again, but the file never shrinks. It can have 2^32 - 1 pages, or 16 TiB.

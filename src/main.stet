@@ -31,6 +31,7 @@ claim never uses files except [
   io.Folder.remove,
   io.Folder.sync,
   io.File.lock,
+  io.File.size,
   io.File.read_exact,
   io.File.write_at,
   io.File.resize,

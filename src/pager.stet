@@ -106,6 +106,10 @@ fn open_locked(folder: io.Folder, access: Access) -> io.File {
   file
 }
 
+fn is_within(file: io.File, page_count: PageNumber) -> Bool {
+  file.size() <= Int(page_count) * page_size
+}
+
 // Returns none unless this is a sound header.
 fn version_in(header: [u8]) -> Version? {
   decode_header(try pages.unseal(header_page, 0, :header, header))?.version
@@ -144,6 +148,10 @@ fn open_in(take folder: io.Folder, access: Access) -> Pager {
   pager.header = pager.load(header_page, :header, decode_header)
   pager.saved_header = pager.header
   _ = pager.pending_payload()  // This is what shows that the header isn't an older copy.
+
+  // If both are older copies, a commit would cut off the pages that were added since.
+  page_count = pager.page_count()
+  if not is_within(pager.file, page_count) { fail Damaged.too_long(page_count) }
   pager
 }
 

@@ -104,8 +104,10 @@ test "a page that the file doesn't have is damage" {
 
 test "a sound page that's past the header's count is damage" {
   make_index()
+  pager = open("index", :search)
   io.open_to_write("index/pages").write_at(4 * page_size, pages.seal(4, 0, :packed, "left over"))
-  expect open("index", :search).text_at(4) fails Damaged.page(4)
+  expect pager.text_at(4) fails Damaged.page(4)
+  expect open("index", :search) fails Damaged.too_long(4)
 }
 
 test "a file that has all the pages it can have refuses another" {

@@ -22,12 +22,15 @@ pub type Version = u32
 // A kind is saved as its position here, so add new ones at the end.
 pub type Kind = header | free | pending | branch | tag_leaf | record_leaf | packed | ledger
 
-pub type Damaged = page(PageNumber) | journal
+pub type Damaged = page(PageNumber) | too_long(page_count: PageNumber) | journal
 
 pub Damaged is Shown {
   fn text(self) -> LogLine {
     match self {
       :page(number) => "the index is damaged at page {number}"
+      :too_long(page_count) => {
+        "the index is damaged: it has more than the {page_count} pages that its header counts"
+      }
       :journal => "the index's journal is damaged"
     }
   }
