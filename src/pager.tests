@@ -85,6 +85,23 @@ test "a journal that comes back after a later commit is damage, and isn't applie
   expect Fs.files == files
 }
 
+fn flip_header_byte(at: Int) {
+  io.open_to_write("index/pages").write_at(at, [io.read("index/pages")[at] ^ 1])
+}
+
+test "an older journal isn't taken to mend a damaged header" {
+  make_index()
+  leave_unfinished("c")
+  saved = io.read("index/journal")
+  var pager = open("index", :change)
+  pager.write(2, :packed, "d")
+  pager.commit()
+
+  io.save("index/journal", saved)
+  flip_header_byte(3000)
+  expect open("index", each(Access.all)) fails Damaged.journal
+}
+
 test "a journal isn't applied to an older copy of the file" {
   create("index")
   empty = io.read("index/pages")
