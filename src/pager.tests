@@ -102,6 +102,44 @@ test "an older journal isn't taken to mend a damaged header" {
   expect open("index", each(Access.all)) fails Damaged.journal
 }
 
+// Where the header names its version. Without that, only the file's length shows a later commit.
+fn is_version_byte(at: Int) -> Bool { 32 <= at < 36 }
+
+type Later = pending_only | in_place | growing
+type Laters = List<Later> where it.size <= 3
+
+test "whichever byte of the header is damaged, only the latest journal mends it" (laters: Laters) {
+  make_index()
+  leave_unfinished("c")
+  saved = io.read("index/journal")
+  for later in laters {
+    var pager = open("index", :change)
+    match later {
+      :pending_only => pager.write(pending_page, :pending, "d")
+      :in_place => pager.write(2, :packed, "d")
+      :growing => _ = pager.add(:packed, "d")
+    }
+
+    pager.commit()
+  }
+
+  sound = io.read("index/pages")
+  for at in List.filled_by(80, i => i) + [page_size - 1] {
+    io.save("index/pages", sound)
+    io.save("index/journal", saved)
+    flip_header_byte(at)
+    files = copy Fs.files
+    for access in Access.all {
+      if laters.is_empty() {
+        expect open("index", access).text_at(2) == "c"
+      } else if not is_version_byte(at) or laters.has(:growing) {
+        expect open("index", access) fails Damaged.journal
+        expect Fs.files == files
+      }
+    }
+  }
+}
+
 test "a journal isn't applied to an older copy of the file" {
   create("index")
   empty = io.read("index/pages")
