@@ -9,6 +9,8 @@
     reads a page that's newer, as `check` does.
   - A page comes from another index, or from a copy of this one that has gone its own way, and has
     the same number and version.
+  - An older journal is put back, and the version in the header or the pending page is lost too, in
+    a file with a damaged header that hasn't grown since. That looks like a power cut.
   - A page and its older copy were both written before pages had versions.
   - Damage happens to leave a 32-bit checksum right.
 - **What is a list's "size"?** A list leaves the inline form by its count of records. It leaves its

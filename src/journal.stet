@@ -15,6 +15,11 @@ pub data Journal {
 
 Journal is Bytes { is_saved = true }
 
+// Returns how many pages the file has after the change.
+pub fn Journal.new_page_count(self) -> PageNumber {
+  @old_page_count + PageNumber(@new_pages.count((number, _) => number >= @old_page_count))
+}
+
 // The change was saved and searches see it, but its pages aren't all in place yet.
 pub data Unfinished { cause: io.Error }
 

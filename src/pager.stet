@@ -50,6 +50,9 @@ pub type Pager {
   freed: List<PageNumber> = [],          // These only join the free list at the commit.
 }
 
+// Where the version is among the header's fields, which follow the signature.
+const version_at = 13
+
 fn Header.encode(self) -> List<u8> {
   var out = copy signature.bytes
   out.put_le32(@page_count)
@@ -69,7 +72,7 @@ fn decode_header(payload: [u8]) -> Header? {
   }
 
   if payload.starts_with(signature) {
-    header.version = try fields.le32(13)
+    header.version = try fields.le32(version_at)
     header.ledger = try decode_ledger(fields[17..])
   }
 
@@ -115,11 +118,24 @@ fn version_in(header: [u8]) -> Version? {
   decode_header(try pages.unseal(header_page, 0, :header, header))?.version
 }
 
+// Returns the version of the file's last commit, or none if it's too damaged to tell.
+fn last_version_of(file: io.File) -> Version? {
+  header = try file.read_exact(0, page_size)
+  if version_in(header) is some(version) { return version }
+
+  // The version in a damaged header still counts, if the pending page has it too.
+  named = try header.le32(pages.head_size + signature.size + version_at)
+  _ = try pages.unseal(pending_page, named, :pending, try file.read_exact(page_size, page_size))
+  named
+}
+
 // Whether the journal is that of the file's last commit or of its next. An older one would undo the
 // commits that came after it.
 fn is_journal_of(file: io.File, unfinished: Journal) -> Bool {
-  // Only a commit that was cut off tears the header, and its journal mends that.
-  in_file = version_in(file.read_exact(0, page_size) else []) else return true
+  if not is_within(file, unfinished.new_page_count()) { return false }
+
+  // A commit that's cut off can tear the first two pages, and then only its journal can mend them.
+  in_file = last_version_of(file) else return true
 
   // In the first layout, a journal needn't have a header.
   in_journal = version_in(unfinished.new_pages.get(header_page) else []) else 0

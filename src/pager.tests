@@ -63,7 +63,8 @@ test "a search reads through an unfinished journal, and leaves the files alone" 
 test "a header that a cut-off commit has torn is read from the journal" {
   make_index()
   leave_unfinished("c")
-  io.open_to_write("index/pages").write_at(0, List.filled(512, u8(0xff)))
+  io.open_to_write("index/pages")
+    .write_at(0, List.filled(each(512, 2 * page_size), each(u8(0), 0xff)))
   for access in Access.all { expect open("index", access).text_at(2) == "c" }
 }
 

@@ -11,7 +11,7 @@
 import crc
 
 pub const page_size = 4096
-const head_size = 8
+pub const head_size = 8
 pub const capacity = page_size - head_size
 
 pub type PageNumber = u32
