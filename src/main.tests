@@ -233,6 +233,20 @@ test "an older copy of a list's page is reported, though its count is the same" 
   })
 }
 
+test "a page from another index is reported, though both had as many changes" with scenarios {
+  with_index(() => {
+    change("add a -", lines(1, 100))
+    change("drain")
+    for command in ["init", "add a -", "drain"] {
+      expect run_command("other {command}", input: lines(101, 200)) == CommandResult {}
+    }
+
+    other = read_file_bytes("other/pages") else panic("there's no other index")
+    write_file("idx/pages", with_old_page(pages_file(), other, page: 2))
+    expect run_command("idx find a") == failure(3, "the index is damaged at page 2")
+  })
+}
+
 test "a reader that goes away ends the tool with 141" with scenarios {
   with_index(() => {
     change("add a 1")
