@@ -141,6 +141,45 @@ test "whichever byte of the header is damaged, only the latest journal mends it"
   }
 }
 
+type CommitCount = Int where 0 <= it <= 3
+
+// Makes an index anew, and returns its file and the journal of one more commit.
+fn rebuild_index(commits: CommitCount) -> (List<u8>, List<u8>) {
+  io.remove_tree("index")
+  make_index()
+  for _ in 0..commits {
+    var pager = open("index", :change)
+    pager.write(2, :packed, "b")
+    pager.commit()
+  }
+
+  leave_unfinished("c")
+  saved = io.read("index/journal")
+  io.remove("index/journal")
+  (io.read("index/pages"), saved)
+}
+
+fn read_every_page() {
+  pager = open("index", :search)
+  _ = pager.text_at(2) + pager.text_at(3)
+}
+
+test "no page or journal of one index passes in another" (theirs: CommitCount, ours: CommitCount) {
+  (other_file, other_journal) = rebuild_index(theirs)
+  (own_file, _) = rebuild_index(ours)
+  read_every_page()
+
+  for at in 0..own_file.size by page_size {
+    io.open_to_write("index/pages").write_at(at, other_file[at..at + page_size])
+    expect read_every_page() fails Damaged.page(_)
+    io.save("index/pages", own_file)
+  }
+
+  io.save("index/journal", other_journal)
+  for access in Access.all { expect open("index", access) fails Damaged.journal }
+  expect io.read("index/pages") == own_file
+}
+
 test "a journal isn't applied to an older copy of the file" {
   create("index")
   empty = io.read("index/pages")
