@@ -7,8 +7,9 @@
   - The first two pages are both put back as they were at one moment, as in a restore from a backup.
     If the file hasn't grown since, a command answers as of that moment, or reports damage if it
     reads a page that's newer, as `check` does.
-  - A page comes from another index, or from a copy of this one that has gone its own way, and has
-    the same number and version.
+  - A page or a journal comes from a copy of this index that has gone its own way, and has the
+    version that's expected. The same goes for two indexes that both count their versions from 0, as
+    those from earlier releases do. A new index starts from a random one.
   - An older journal is put back, and the version in the header or the pending page is lost too, in
     a file with a damaged header that hasn't grown since. That looks like a power cut.
   - A page and its older copy were both written before pages had versions.

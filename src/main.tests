@@ -335,23 +335,27 @@ test "check only passes a file that was once the index, and no change shortens o
   })
 }
 
-// Runs a scene on an index with a list in each form and a free page. Its next drain changes the
-// form of three lists, splits a leaf of a fourth and makes the file longer.
+// Gives an empty index a list in each form and a free page. Its next drain changes the form of
+// three lists, splits a leaf of a fourth and makes the file longer.
+fn make_busy() {
+  change("add grows -", lines(1, 32))
+  change("add shrinks -", lines(1, 40))
+  change("add fills -", lines(1, 4000))
+  change("add gone -", lines(1, 40))
+  change("add large -", lines(1, 8100))
+  change("drain")
+  change("remove gone -", lines(1, 40))
+  change("drain")
+
+  change("add grows 33")
+  change("remove shrinks -", lines(5, 35))
+  change("add fills -", lines(4001, 4100))
+  change("add large -", lines(8101, 8200))
+}
+
 fn with_busy_index(scene: fn()) {
   with_index(() => {
-    change("add grows -", lines(1, 32))
-    change("add shrinks -", lines(1, 40))
-    change("add fills -", lines(1, 4000))
-    change("add gone -", lines(1, 40))
-    change("add large -", lines(1, 8100))
-    change("drain")
-    change("remove gone -", lines(1, 40))
-    change("drain")
-
-    change("add grows 33")
-    change("remove shrinks -", lines(5, 35))
-    change("add fills -", lines(4001, 4100))
-    change("add large -", lines(8101, 8200))
+    make_busy()
     scene()
   })
 }
@@ -359,7 +363,11 @@ fn with_busy_index(scene: fn()) {
 // If this fails, see whether files that were saved earlier can still be read. If they can't, change
 // the signature in the header.
 test "the file's layout hasn't changed" with scenarios {
-  with_busy_index(() => { expect crc.crc32(0, pages_file()) == 4145177910 })
+  with_index(() => {
+    write_file("idx/pages", pager.empty_file(version: 0))
+    make_busy()
+    expect crc.crc32(0, pages_file()) == 4145177910
+  })
 }
 
 // Rewrites the index as it would have been saved before pages had versions.

@@ -91,9 +91,15 @@ pub fn create(path: Path) {
   } else {
     // A journal that has lost its pages would be applied to the new ones.
     if folder.exists(journal.file_name) { fail Damaged.journal }
-    header = pages.seal(header_page, 0, :header, Header {}.encode())
-    folder.save(file_name, header + pages.seal(pending_page, 0, :pending, []))
+
+    // Each index counts from a version of its own, so that another's pages and journals don't pass.
+    folder.save(file_name, empty_file(Version(Random.below(1 << 32))))
   }
+}
+
+pub fn empty_file(version: Version) -> List<u8> {
+  pages.seal(header_page, 0, :header, Header { version }.encode())
+    + pages.seal(pending_page, version, :pending, [])
 }
 
 // Searches share the file's lock, and a change has it alone. Everyone waits for it while holding

@@ -141,10 +141,8 @@ test "whichever byte of the header is damaged, only the latest journal mends it"
   }
 }
 
-type CommitCount = Int where 0 <= it <= 3
-
 // Makes an index anew, and returns its file and the journal of one more commit.
-fn rebuild_index(commits: CommitCount) -> (List<u8>, List<u8>) {
+fn rebuild_index(commits: Int) -> (List<u8>, List<u8>) {
   io.remove_tree("index")
   make_index()
   for _ in 0..commits {
@@ -164,9 +162,9 @@ fn read_every_page() {
   _ = pager.text_at(2) + pager.text_at(3)
 }
 
-test "no page or journal of one index passes in another" (theirs: CommitCount, ours: CommitCount) {
-  (other_file, other_journal) = rebuild_index(theirs)
-  (own_file, _) = rebuild_index(ours)
+test "no page or journal of one index passes in another" {
+  (other_file, other_journal) = rebuild_index(each(0..4))
+  (own_file, _) = rebuild_index(each(0..4))
   read_every_page()
 
   for at in 0..own_file.size by page_size {

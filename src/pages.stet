@@ -16,7 +16,7 @@ pub const capacity = page_size - head_size
 
 pub type PageNumber = u32
 
-// Which commit wrote a page. The first is 1, and the count wraps around.
+// Which commit wrote a page. The count starts anywhere, and wraps around.
 pub type Version = u32
 
 // A kind is saved as its position here, so add new ones at the end.
