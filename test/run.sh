@@ -18,3 +18,12 @@ expect "$("$PROGRAM" idx find copy | cksum)" "$(seq 1 2 99999 | cksum)"
 code=0
 "$PROGRAM" idx add "$(printf '\377')" 1 2> /dev/null || code=$?
 expect "$code" 2
+
+# Output that a full disk loses is a failure of the disk.
+if [ -c /dev/full ]; then
+  for command in "find red" show check; do
+    code=0
+    "$PROGRAM" idx $command > /dev/full 2> /dev/null || code=$?
+    expect "$command: $code" "$command: 1"
+  done
+fi
