@@ -76,7 +76,10 @@ fn run(folder: Path, command: Command) {
       io.with_stdout(add => for report in reports { add(report.line()) })
     }
     :drain => index.drain(folder)
-    :check => Console.print(audit.check(folder).line())
+    :check => {
+      summary = audit.check(folder)
+      io.with_stdout(add => add("{summary.line()}\n"))
+    }
   }
 }
 
