@@ -12,6 +12,10 @@ import ./tags { Tag }
 // Then they're drained along with what was waiting, in the same commit.
 pub fn change(folder: Path, take changes: Map<Tag, Delta>) {
   claim before Pager.commit(_) { Pending.save returned true or put_in_place returned _ }
+  claim before Pager.commit(_) {
+    any Pending.add_all(_, added) returned _ { identical(added, old changes) }
+  }
+
   claim if succeeds { Pager.commit returned _ }
   claim Pager.commit.calls.size <= 1
 
@@ -23,6 +27,11 @@ pub fn change(folder: Path, take changes: Map<Tag, Delta>) {
 }
 
 pub fn drain(folder: Path) {
+  claim before Pager.commit(_) {
+    put_in_place returned _ or any pending.load(_) returned loaded { loaded.deltas.is_empty() }
+  }
+
+  claim if succeeds { Pager.commit returned _ }
   claim Pager.commit.calls.size <= 1
 
   var file = pager.open(folder, :change)

@@ -17,6 +17,10 @@ import ./tags { Tag }
 claim never uses io.File.resize except [journal.Journal.commit, journal.recover]
 claim never uses io.File.write_at except [journal.Journal.commit, journal.recover]
 
+// Nothing else saves or removes a file, except to make a new index.
+claim never uses io.Folder.save except [journal.Journal.commit, pager.create]
+claim never uses io.Folder.remove except [journal.Journal.commit, journal.recover]
+
 // Files are only reached through an open folder, and never by a path, which may have come to name
 // another index.
 claim never uses files except [
