@@ -10,10 +10,18 @@
   - A page or a journal comes from a copy of this index that has gone its own way, and has the
     version that's expected. The same goes for two indexes that both count their versions from 0, as
     those from earlier releases do. A new index starts from a random one.
-  - An older journal is put back, and the version in the header or the pending page is lost too, in
-    a file with a damaged header that hasn't grown since. That looks like a power cut.
+  - An older journal is put back in a file that hasn't grown since, and damage has taken the
+    header's version, or has hit both of the first two pages. That looks like a power cut.
   - A page and its older copy were both written before pages had versions.
   - Damage happens to leave a 32-bit checksum right.
+- **Should a damaged index be repairable?** Here it isn't. Once a change to a tag with a damaged list
+  is pending, every drain fails, and so does any change that overfills the pending area. The
+  alternative is a command that drops that tag.
+- **Must input end with a newline?** Here it needn't. So if a pipe's writer dies in the middle of
+  `+23 golden hour`, `batch` may tag record 23 as `gold`. Requiring one would catch that, but not
+  input that's cut between lines.
+- **Who may read the journal?** It gets the permissions of any new file, and not those of `pages`.
+  So keep an index private by its folder's permissions.
 - **What is a list's "size"?** A list leaves the inline form by its count of records. It leaves its
   page when its packed bytes no longer fit there, since a limit by count would have to allow for
   the worst packing, and would leave most pages nine tenths empty.

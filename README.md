@@ -43,8 +43,9 @@ or the disk fails, 2 for bad input, and 3 for a damaged index.
 ## How it's stored
 The file `pages` is made of checksummed pages of 4,096 bytes: a header, the pending area, a B+tree
 of the tags, and their lists. A list is packed as the gaps between its records, which take from one
-to ten bytes each. A page's checksum includes its version, which is the count of the commit that
-wrote it. A ledger, whose top is in the header, says which version each page has to have.
+to ten bytes each. A page's checksum includes its version, which is the number of the commit that
+wrote it. Each index numbers its commits from a random start. A ledger, whose top is in the header,
+says which version each page has to have.
 
 | Form | A list moves up from it | A list comes back to it |
 |-|-|-|
@@ -61,10 +62,12 @@ they take 3 MB on disk if they're consecutive. A search reads its shortest list,
 leaves of the others that could match.
 
 ## What's proved
+The proofs don't say that a command succeeds when it should. That's only tested.
+
 **Searches**
 - A search looks up just the tags that it was given. It returns exactly the records that have all of
-  them, with the pending changes counted, sorted and without repeats. This takes it that the lookup
-  finds each tag's list, and that reading a list gives its records in order, which is only tested.
+  them, with the pending changes counted, sorted and without repeats. That the lookup finds each
+  tag's list, and that lists and pending changes are read correctly, is only tested.
 - A packed list reads back as it was, and takes the bytes that were worked out for it. A page's
   payload reads back from that page.
 - A leaf of tags that's in order gives the right entry for a tag. Changing some of its tags keeps
@@ -77,10 +80,13 @@ leaves of the others that could match.
   waiting, and leaves other tags alone. What's saved as that area fits on its page.
 - Applying two runs of changes to a list in turn gives the same list as merging them first. So a
   drain between them doesn't show, if it stores that list, which is only tested.
-- A change commits at most once, only after it has saved or drained the pending area, and it only
-  succeeds if the commit does.
-- Only the journal's code writes in place, and only after its save has succeeded. It removes the
-  journal only after a sync has. That the journal holds the right pages is only tested.
+- A change commits at most once, only after it has added its input to the pending area and saved or
+  drained that, and it only succeeds if the commit does. `drain` only succeeds if it has drained
+  and committed, or nothing was pending.
+- Only the journal's code writes in place, and only after its save has succeeded. Only that code
+  removes the journal, and only after a sync. That the journal holds the right pages is only tested.
+- A command opens the index's folder once, and reads and writes only through that. So it never
+  touches another index that takes the folder's name.
 
 **Forms**
 - The rule that picks a form keeps to the limits above. Adding and removing one record, however
@@ -95,9 +101,11 @@ leaves of the others that could match.
 
 ## What's checked as it runs
 - Every page that's read has to have the right checksum, number, kind and version.
-- A journal has to have the right checksum, and be that of the file's last commit or its next.
-- A list that's read whole has to match its count, and a tree's nodes have to be in order and agree
-  with their links.
+- The file can't be longer than its header says.
+- A journal has to have the right checksum, and be that of the file's last commit or its next,
+  unless the file is too damaged to tell which those are.
+- A list that's read whole has to match its count. In a tree that's read whole, the nodes have to be
+  in order and agree with their links.
 - `check` also sees that each page has exactly one use, and that each list's form suits it.
 
 NOTES.md says what these can't see.
@@ -112,6 +120,7 @@ NOTES.md says what these can't see.
 - That commands that run at once act as if they took turns, and that later searches can't keep out
   a change that's waiting.
 - That a search reads only its shortest list whole.
-- That damage is reported: a flipped bit or an older copy of each page, a file that's cut short, an
-  older journal, and sound pages that form a misordered tree or a looping free list.
+- That damage is reported: a flipped bit or an older copy of each page, a file that's cut short or
+  partly restored, an older journal, a page or a journal from another index, and sound pages that
+  form a misordered tree or a looping free list.
 - That a file from before pages had versions can still be searched and changed.
