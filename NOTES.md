@@ -14,9 +14,9 @@
     header's version, or has hit both of the first two pages. That looks like a power cut.
   - A page and its older copy were both written before pages had versions.
   - Damage happens to leave a 32-bit checksum right.
-- **Should a damaged index be repairable?** Here it isn't. Once a change to a tag with a damaged list
-  is pending, every drain fails, and so does any change that overfills the pending area. The
-  alternative is a command that drops that tag.
+- **Should a damaged index be repairable?** Here it isn't. Once a pending change needs a damaged
+  page, every drain fails, and so does any change that overfills the pending area. The alternative
+  is a command that drops the damaged tag.
 - **Must input end with a newline?** Here it needn't. So if a pipe's writer dies in the middle of
   `+23 golden hour`, `batch` may tag record 23 as `gold`. Requiring one would catch that, but not
   input that's cut between lines.
