@@ -218,6 +218,19 @@ test "the first two pages of an empty index don't pass for those of a full one" 
   })
 }
 
+test "a change to a file that's cut short is refused, and doesn't pad it" with scenarios {
+  with_index(() => {
+    change("add photo -", lines(1, 100_000))
+    cut = pages_file()[..40_960].list()
+    write_file("idx/pages", cut)
+    for command in ["add sunset 8", "init"] {
+      expect run_command("idx {command}")
+        == failure(3, "the index is damaged: it's cut short, and should have 29 pages")
+      expect pages_file() == cut
+    }
+  })
+}
+
 test "an older copy of a list's page is reported, though its count is the same" with scenarios {
   with_index(() => {
     change("add a -", lines(1, 100))
