@@ -17,6 +17,9 @@ import ./tags { Tag }
 claim never uses io.File.resize except [journal.Journal.commit, journal.recover]
 claim never uses io.File.write_at except [journal.Journal.commit, journal.recover]
 
+// A file is never padded, which would make one that's cut short look whole.
+claim before io.File.resize(_, size) { last io.File.size returned found and found >= size }
+
 // Nothing else saves or removes a file, except to make a new index.
 claim never uses io.Folder.save except [journal.Journal.commit, pager.create]
 claim never uses io.Folder.remove except [journal.Journal.commit, journal.recover]

@@ -432,6 +432,77 @@ test "an older copy of any page is reported, and never gives a wrong answer" wit
   })
 }
 
+// Each of these is given no input, so `batch` has nothing to commit.
+const every_command: List<Text> = [
+  "init", "add grows 7", "remove grows 7", "batch", "find grows", "show grows", "drain", "check",
+]
+
+fn index_files() -> List<(Text, List<u8>)> {
+  io.list_names("idx").map(name => (name, io.read("idx/{name}")))
+}
+
+fn expect_damage_reported(damaged: [u8]) {
+  write_file("idx/pages", damaged)
+  files = index_files()
+  for command in every_command {
+    result = run_command("idx {command}")
+    expect result.exit_code == 3 and result.stdout == ""
+    expect index_files() == files
+  }
+}
+
+// Returns the sizes below this one that are at the edge of a page, or a byte from it.
+fn sizes_below(size: Int) -> List<Int> {
+  List.filled_by(size / 4096, page => page * 4096).flat_map(at => [at, at + 1, at + 4095].list())
+}
+
+test "wherever a file is cut, every command reports it and leaves it alone" with scenarios {
+  with_index(() => {
+    if each(false, true) { make_busy() }
+    if each(false, true) { save_in_first_layout() }
+    sound = pages_file()
+    for size in sizes_below(sound.size) { expect_damage_reported(sound[..size]) }
+  })
+}
+
+// Leaves the journal of a change from one file to the other.
+fn leave_journal(before: [u8], after: [u8]) {
+  var new_pages = Map<u32, List<u8>>()
+  for number, page in after.chunks(4096).list() {
+    if before.slice(number * 4096, (number + 1) * 4096) != page { new_pages[u32(number)] = page }
+  }
+
+  unfinished = journal.Journal { old_page_count: u32(before.size / 4096), new_pages }
+  read_only = io.open("idx/pages")
+  expect unfinished.commit(io.Folder.open_to_edit("idx"), read_only) fails journal.Unfinished { .. }
+}
+
+test "beside a journal, a file may only lack the pages that its change adds" with scenarios {
+  set_time_limit(120s)
+  (command, grows_file) = each(("add grows 40", false), ("drain", true))
+  has_begun = each(false, true)
+  with_busy_index(() => {
+    before = pages_file()
+    change(command)
+    (after, summary) = (pages_file(), output_of("check"))
+    expect (after.size > before.size) == grows_file
+
+    written = if has_begun { after } else { before }
+    for size in sizes_below(written.size) + [written.size] {
+      write_file("idx/pages", before)
+      leave_journal(before, after)
+      if size < before.size {
+        expect_damage_reported(written[..size])
+      } else {
+        write_file("idx/pages", written[..size])
+        expect output_of("init") == "" and output_of("check") == summary
+        change("batch")
+        expect pages_file()[8192..] == after[8192..] and output_of("check") == summary
+      }
+    }
+  })
+}
+
 table Write | arguments: Str        | last_input: Int {
   small     | "idx add grows 40 41" | 0
   removal   | "idx remove large 7"  | 0

@@ -195,6 +195,17 @@ test "a page that the file doesn't have is damage" {
   expect pager.text_at(4) fails Damaged.page(4)
 }
 
+test "a file that's cut while a change is being worked out is left alone" {
+  make_index()
+  var pager = open("index", :change)
+  pager.write(2, :packed, "c")
+  io.open_to_write("index/pages").resize(4 * page_size - 1)
+
+  files = copy Fs.files
+  expect pager.commit() fails Damaged(_)
+  expect Fs.files == files
+}
+
 test "a sound page that's past the header's count is damage" {
   make_index()
   pager = open("index", :search)
