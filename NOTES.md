@@ -39,6 +39,8 @@
 5. The pending area stays small, however many changes are made.
 6. Commands that run at the same time act as if one ran after the other.
 7. A damaged file is reported, and never gives a wrong answer.
+8. No command succeeds on a file that damage has cut short, or alters it. A kill, a power cut or a
+   failing disk never makes a sound index count as cut short.
 
 ## Other rules
 - Tags are compared byte for byte, so case and spaces matter. `show` lists them in that order.
@@ -58,5 +60,8 @@
 - An index from before pages had versions (`tagindex 1`) is read as it is. After its first change,
   the program that made it reports it as damaged.
 - A change holds its input and its new pages in memory, and a search holds its shortest list.
-- A file that's longer than its header says counts as damaged, for every command.
+- A file that's longer or shorter than its header says counts as damaged, for every command.
+- Beside a journal, a file may lack any part of the pages that the journal's change adds, since the
+  change may have been interrupted there. One that's shorter than it was before that change is cut
+  short, even if the journal has all of the missing pages.
 - Freed pages are used again, but the file never shrinks. It can have 2^32 - 1 pages, or 16 TiB.

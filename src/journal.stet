@@ -50,8 +50,9 @@ pub fn Journal.commit(self, folder: io.Folder, file: io.File) {
   claim before io.File.resize(_, _) { io.Folder.save returned _ }
   claim if succeeds { io.Folder.save returned _ and io.File.sync returned _ }
 
+  pages.check_length(file, @old_page_count)  // It may have been cut since it was opened.
   folder.save(file_name, @encode())
-  @put_in_place(folder, file) catch cause { fail Unfinished { cause } }
+  @put_in_place(folder, file) catch io.Error(cause) { fail Unfinished { cause } }
 }
 
 // Finishes a change that was interrupted. The caller holds the exclusive lock.
@@ -76,6 +77,8 @@ fn Journal.put_in_place(self, folder: io.Folder, file: io.File) {
   }
 
   claim before io.File.write_at(_, _, _) { io.File.sync never called }
+
+  pages.check_length(file, @old_page_count)
 
   // Blocks that were added before a failed sync may never reach the disk, even if they're written
   // again. Cutting them off makes the file system start them afresh.

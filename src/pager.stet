@@ -156,13 +156,23 @@ pub fn open(path: Path, access: Access) -> Pager {
 // If a commit was interrupted, a change first finishes it. A search reads through its journal
 // instead, and so never has to write.
 fn open_in(take folder: io.Folder, access: Access) -> Pager {
+  claim if succeeds {
+    last io.File.size returned size
+      and (size >= Int(result.page_count()) * page_size or any journal.load(_) returned loaded {
+        loaded is some(change) and size >= Int(change.old_page_count) * page_size
+      })
+  }
+
   file = open_locked(folder, access) catch io.Error { reason: :missing, .. } { fail NoIndex {} }
-  var new_pages = Map<PageNumber, List<u8>>()
+  var new_pages = Map<PageNumber, List<u8>>(), old_page_count: PageNumber? = none
   if journal.load(folder) is some(unfinished) {
     if not is_journal_of(file, unfinished) { fail Damaged.journal }
     match access {
       :change => journal.recover(folder, file)
-      :search => new_pages = unfinished.new_pages
+      :search => {
+        old_page_count = unfinished.old_page_count
+        new_pages = unfinished.new_pages
+      }
     }
   }
 
@@ -174,6 +184,9 @@ fn open_in(take folder: io.Folder, access: Access) -> Pager {
   // If both are older copies, a commit would cut off the pages that were added since.
   page_count = pager.page_count()
   if not is_within(pager.file, page_count) { fail Damaged.too_long(page_count) }
+
+  // The only pages that the file may lack are those that an unfinished commit adds.
+  pages.check_length(pager.file, old_page_count else page_count)
   pager
 }
 

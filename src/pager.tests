@@ -189,10 +189,11 @@ test "a journal isn't applied to an older copy of the file" {
 
 test "a page that the file doesn't have is damage" {
   make_index()
-  io.open_to_write("index/pages").resize(3 * page_size + 100)
   pager = open("index", :search)
+  io.open_to_write("index/pages").resize(3 * page_size + 100)
   expect pager.text_at(3) fails Damaged.page(3)
   expect pager.text_at(4) fails Damaged.page(4)
+  expect open("index", :search) fails Damaged.cut_short(4)
 }
 
 test "a file that's cut while a change is being worked out is left alone" {
@@ -202,7 +203,7 @@ test "a file that's cut while a change is being worked out is left alone" {
   io.open_to_write("index/pages").resize(4 * page_size - 1)
 
   files = copy Fs.files
-  expect pager.commit() fails Damaged(_)
+  expect pager.commit() fails Damaged.cut_short(4)
   expect Fs.files == files
 }
 

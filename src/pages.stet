@@ -9,6 +9,7 @@
 // The version isn't stored apart from it. A reader says which one it expects, so an older copy of
 // the page counts as damaged too.
 import crc
+import io
 
 pub const page_size = 4096
 pub const head_size = 8
@@ -22,18 +23,30 @@ pub type Version = u32
 // A kind is saved as its position here, so add new ones at the end.
 pub type Kind = header | free | pending | branch | tag_leaf | record_leaf | packed | ledger
 
-pub type Damaged = page(PageNumber) | too_long(page_count: PageNumber) | journal
+pub type Damaged =
+  | page(PageNumber)
+  | cut_short(page_count: PageNumber)
+  | too_long(page_count: PageNumber)
+  | journal
 
 pub Damaged is Shown {
   fn text(self) -> LogLine {
     match self {
       :page(number) => "the index is damaged at page {number}"
+      :cut_short(page_count) => {
+        "the index is damaged: it's cut short, and should have {page_count} pages"
+      }
       :too_long(page_count) => {
         "the index is damaged: it has more than the {page_count} pages that its header counts"
       }
       :journal => "the index's journal is damaged"
     }
   }
+}
+
+// Fails unless the file has at least this many whole pages.
+pub fn check_length(file: io.File, page_count: PageNumber) {
+  if file.size() < Int(page_count) * page_size { fail Damaged.cut_short(page_count) }
 }
 
 fn checksum(number: PageNumber, version: Version, page: [u8]) -> u32 {
