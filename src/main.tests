@@ -136,6 +136,26 @@ test "a command with any bad input changes nothing" with scenarios {
   })
 }
 
+const unfinished_line = "the input doesn't end with a newline, so it may have been cut short"
+
+test "input that stops in the middle of a line changes nothing" with scenarios {
+  with_index(() => {
+    expect run_command("idx batch", input: "+22 sunset\n+23 gold")
+      == failure(2, "line 2: {unfinished_line}")
+    expect run_command("idx add photo 7 -", input: "100\n20")
+      == failure(2, "line 2: {unfinished_line}")
+
+    change("batch", "")
+    change("batch", "+24 sunset\r\n\n+23 golden hour\n")
+    for (command, input) in [("remove sunset -", "24"), ("batch", "-23 golden hour\r")] {
+      expect run_command("idx {command}", input: input) == failure(2, "line 1: {unfinished_line}")
+    }
+
+    expect output_of("show").lines()
+      == ["golden hour: nothing stored; pending +1 -0", "sunset: nothing stored; pending +1 -0"]
+  })
+}
+
 test "only init makes an index, and it keeps one that's there" with scenarios {
   with_index(() => {
     expect run_command("other add a 1")
