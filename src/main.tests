@@ -156,6 +156,49 @@ test "input that stops in the middle of a line changes nothing" with scenarios {
   })
 }
 
+test "wherever input is cut, it's only taken if that's between lines" with scenarios {
+  (command, text) = each(
+    ("batch", "+22 très\r\n\n-1 a\n+23 golden hour\n"),
+    ("add a 7 -", "100 200\r\n\n 300 \n"),
+    ("remove a - 2", "1\r\n\r\n10\n"),
+  )
+
+  whole = concat([each("", "\u{feff}"), text])
+  with_index(() => {
+    change("add a 1 2")
+    for size in 0..=whole.size {
+      (input, files) = (whole[..size], index_files())
+      result = run_command("idx {command}", input: input)
+      if input.is_empty() or input.ends_with("\n") {
+        expect result == CommandResult {}
+      } else {
+        expect result == failure(2, "line {input.split('\n').count()}: {unfinished_line}")
+        expect index_files() == files
+      }
+    }
+  })
+}
+
+test "a bad line is reported before an unfinished one that follows it" with scenarios {
+  with_index(() => {
+    expect run_command("idx add a -", input: "1\nx\n3") == failure(2, "line 2: {bad_record}")
+    expect run_command("idx batch", input: "+1 \n+2 a") == failure(2, "line 1: {bad_tag}")
+  })
+}
+
+test "a line that arrives in pieces isn't unfinished" with scenarios {
+  with_index(() => {
+    add = start_command("idx add a -")
+    for byte in "\u{feff}100\r\n200\n".bytes {
+      add.type_bytes([byte])
+      expect add.wait_for_exit(1s) is none
+    }
+
+    add.close_input()
+    expect add.wait_for_exit(1s) == 0 and output_of("find a") == "100\n200\n"
+  })
+}
+
 test "only init makes an index, and it keeps one that's there" with scenarios {
   with_index(() => {
     expect run_command("other add a 1")
