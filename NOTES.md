@@ -17,9 +17,6 @@
 - **Should a damaged index be repairable?** Here it isn't. Once a pending change needs a damaged
   page, every drain fails, and so does any change that overfills the pending area. The alternative
   is a command that drops the damaged tag.
-- **Must input end with a newline?** Here it needn't. So if a pipe's writer dies in the middle of
-  `+23 golden hour`, `batch` may tag record 23 as `gold`. Requiring one would catch that, but not
-  input that's cut between lines.
 - **Who may read the journal?** It gets the permissions of any new file, and not those of `pages`.
   So keep an index private by its folder's permissions.
 - **What is a list's "size"?** A list leaves the inline form by its count of records. It leaves its
@@ -41,6 +38,7 @@
 7. A damaged file is reported, and never gives a wrong answer.
 8. No command succeeds on a file that damage has cut short, or alters it. A kill, a power cut or a
    failing disk never makes a sound index count as cut short.
+9. Input whose last line is unfinished changes nothing.
 
 ## Other rules
 - Tags are compared byte for byte, so case and spaces matter. `show` lists them in that order.
@@ -49,7 +47,10 @@
 - A tag with no records is the same as one that was never used. A search for it finds nothing, and
   exits with 0.
 - In a batch, the last change to a record is the one that counts. Empty lines are skipped.
-- A command with any bad input changes nothing.
+- A command with any bad input changes nothing. It names the first bad line. A last line with no
+  newline is reported as that, whatever it holds, even only a space, a CR or a byte-order mark.
+- `add` and `remove` only look at standard input if they're given a `-`. A byte-order mark at the
+  start of the input is skipped.
 - A list only changes form in a drain. `show` counts the records that are in place, and gives the
   pending changes apart.
 - A change that fails because of the disk may still have been made. It's safe to run it again.

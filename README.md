@@ -40,6 +40,10 @@ A record is a number from 0 to 2^64 - 1. A tag is 1 to 1,000 bytes of UTF-8 with
 characters. Put `--` before one that starts with a dash. The exit code is 1 if the index is missing
 or the disk fails, 2 for bad input, and 3 for a damaged index.
 
+Standard input has to be empty or end with a newline, and lines may end in CR LF. So input that
+stops in the middle of a line changes nothing. Input that's cut between lines can't be detected, and
+is taken as whole. If its writer might die, save it to a file first.
+
 ## How it's stored
 The file `pages` is made of checksummed pages of 4,096 bytes: a header, the pending area, a B+tree
 of the tags, and their lists. A list is packed as the gaps between its records, which take from one

@@ -7,6 +7,7 @@ pub table Problem | message: LogLine {
   bad_tag         | "a tag is 1 to 1,000 bytes of UTF-8, with no control characters"
   bad_record      | "a record is a whole number from 0 to 18446744073709551615"
   bad_change      | "expected +RECORD TAG or -RECORD TAG"
+  unfinished_line | "the input doesn't end with a newline, so it may have been cut short"
 }
 
 pub fn parse_tag(bytes: [u8]) -> Tag { tags.parse(bytes) else fail Problem.bad_tag }

@@ -2,6 +2,7 @@
 // that up before it prints, so one command can be piped into another on the same index.
 import cli
 import io
+import streams
 import system
 import ./audit
 import ./deltas { Delta }
@@ -111,12 +112,27 @@ fn records_of(arguments: [Text]) -> List<Record> {
   records
 }
 
+const byte_order_mark = "\u{feff}"
+
+// Passes on only whole lines. One without a newline may be the start of another tag or number.
 fn each_input_line(handle: fn([u8]) fails Problem) {
-  var number = 0
-  io.each_stdin_line(line => {
-    number += 1
+  var lines = streams.LineReader.new(system.no_limit)
+  loop {
+    has_line = lines.next(io.read_stdin_chunk) catch streams.LineTooLong(_) {
+      panic("lines have no limit")
+    }
+
+    if not has_line { return }
+
+    number = lines.number
+    if lines.line_with_ending().last() != '\n' {
+      fail BadLine { number, problem: :unfinished_line }
+    }
+
+    var line = lines.line()
+    if number == 1 { line = line.strip_prefix(byte_order_mark) else line }
     handle(line) catch problem { fail BadLine { number, problem } }
-  })
+  }
 }
 
 fn print_records(records: [Record]) {

@@ -37,7 +37,7 @@ test "tags are added, removed and intersected" with scenarios {
   with_index(() => {
     change("add red 7 3 18446744073709551615 3 0")
     change("add 'très grand' -", lines(1, 9000))
-    change("add odd 1 -", "3 5\r\n\n7")
+    change("add odd 1 -", "3 5\r\n\n7\n")
     expect output_of("find red") == "0\n3\n7\n18446744073709551615\n"
     expect output_of("find 'très grand' red odd red") == "3\n7\n"
 
@@ -107,7 +107,7 @@ test "show says how each tag is stored, and what's pending" with scenarios {
 test "a batch changes several tags, and a record's last change counts" with scenarios {
   with_index(() => {
     change("add red 9")
-    change("batch", "+1 red\n+1 dark blue\n-1 red\n\n-2 red\n+2 red\r\n-9 red\n+2 dark blue")
+    change("batch", "+1 red\n+1 dark blue\n-1 red\n\n-2 red\n+2 red\r\n-9 red\n+2 dark blue\n")
     expect output_of("find red") == "2\n" and output_of("find 'dark blue'") == "1\n2\n"
   })
 }
@@ -123,12 +123,12 @@ test "a command with any bad input changes nothing" with scenarios {
 
     expect run_command("idx add a -", input: "1\n2x\n") == failure(2, "line 2: {bad_record}")
     for line in ["1 a", "+1", " +1 a"] {
-      expect run_command("idx batch", input: "+1 a\n{line}")
+      expect run_command("idx batch", input: "+1 a\n{line}\n")
         == failure(2, "line 2: expected +RECORD TAG or -RECORD TAG")
     }
 
-    expect run_command("idx batch", input: "+ a") == failure(2, "line 1: {bad_record}")
-    expect run_command("idx batch", input: "+1 ") == failure(2, "line 1: {bad_tag}")
+    expect run_command("idx batch", input: "+ a\n") == failure(2, "line 1: {bad_record}")
+    expect run_command("idx batch", input: "+1 \n") == failure(2, "line 1: {bad_tag}")
     expect run_command("idx add '' 1") == failure(2, bad_tag)
     expect run_command("idx find {"a".repeat(1001)}") == failure(2, bad_tag)
     expect run_command("idx add a").exit_code == 2 and run_command("idx find").exit_code == 2

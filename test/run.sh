@@ -19,6 +19,10 @@ code=0
 "$PROGRAM" idx add "$(printf '\377')" 1 2> /dev/null || code=$?
 expect "$code" 2
 
+code=0
+printf '100\n20' | "$PROGRAM" idx add cut - 2> /dev/null || code=$?
+expect "$code: $("$PROGRAM" idx find cut)" "2: "
+
 # Output that a full disk loses is a failure of the disk.
 if [ -c /dev/full ]; then
   for command in "find red" show check; do
