@@ -1,3 +1,4 @@
+import file_details
 import system { FakeDisk }
 
 with Fs, Disk, FileInfo, FileControl = FakeDisk.new()
@@ -72,4 +73,22 @@ test "a journal that can't be read isn't taken to be missing" {
   io.save("index/journal", Journal { old_page_count: 2, new_pages: Map() }.encode())
   Fs.denied = ["index/journal"]
   expect load(open_folder()) fails io.Error { reason: :denied, .. }
+}
+
+fn mode_of(name: Str) -> Int? { file_details.metadata_in(open_folder(), name)?.mode }
+
+fn leave_journal(file: io.File) {
+  Disk.syncs_before_failure = 2
+  expect Journal { old_page_count: 2, new_pages: Map() }.commit(
+    open_folder(),
+    file,
+  ) fails Unfinished { .. }
+  Disk.syncs_before_failure = none
+}
+
+test "a private index gets a private journal" {
+  make_old_file()
+  file_details.chmod("index/pages", 0o600)
+  leave_journal(open_file())
+  expect mode_of("journal") == 0o600
 }
