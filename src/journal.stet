@@ -5,6 +5,7 @@
 // fails its checksum is damage, and never a write that was cut short.
 import bytes { Bytes }
 import crc
+import file_details
 import io
 import ./pages { Damaged, PageNumber, page_size }
 
@@ -49,6 +50,13 @@ pub fn Journal.commit(self, folder: io.Folder, file: io.File) {
   claim before io.File.write_at(_, _, _) { io.Folder.save returned _ }
   claim before io.File.resize(_, _) { io.Folder.save returned _ }
   claim if succeeds { io.Folder.save returned _ and io.File.sync returned _ }
+
+  // The journal is made with no permission that the pages lack.
+  claim before io.Folder.save(_, _, _, mode, _) {
+    mode is some(bits)
+      and last file_details.metadata_of returned found
+      and bits & found.mode == bits
+  }
 
   pages.check_length(file, @old_page_count)  // It may have been cut since it was opened.
   folder.save(file_name, @encode())

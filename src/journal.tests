@@ -92,3 +92,27 @@ test "a private index gets a private journal" {
   leave_journal(open_file())
   expect mode_of("journal") == 0o600
 }
+
+test "a journal has the permissions of any new file, less those that the pages lack" {
+  make_old_file()
+  Fs.ignores_modes = true  // This is how root finds them.
+  Fs.default_umask = each(0, 0o022, 0o077)
+  io.save("index/plain", "")
+  usual = mode_of("plain") else panic("it was just saved")
+
+  for mode in 0..=0o777 {
+    if mode & 0o666 == 0 { continue }
+    file_details.chmod("index/pages", mode)
+    leave_journal(open_file())
+    expect mode_of("journal") == usual & mode
+    recover(open_folder(), open_file())
+  }
+}
+
+test "pages that nobody may read or write get no journal" {
+  make_old_file()
+  Fs.ignores_modes = true
+  file_details.chmod("index/pages", each(0, 0o111))
+  expect commit_change() fails io.Error { reason: :denied, .. }
+  expect io.list_names("index") == ["pages"] and io.read("index/pages") == old_file
+}

@@ -1,5 +1,6 @@
 // These tests run the real main on a simulated machine.
 import crc
+import file_details
 import server/scenarios {
   CommandResult, check_all_or_nothing, check_concurrent, power_loss, read_file_bytes, run_command,
   start_command, write_file,
@@ -583,6 +584,22 @@ test "whatever fails, a change is made completely or not at all" with scenarios 
       reads: searches + ["idx show", "idx check"],
     )
   )
+}
+
+test "wherever a change stops, no file has a permission that the pages lack" with scenarios {
+  set_time_limit(120s)
+  write = each(Write.all)
+  with_busy_index(() => {
+    file_details.chmod("idx/pages", 0o600)
+    io.sync_tree("idx")  // Otherwise a power cut could bring back a journal from before the chmod.
+    simulate(() => {
+      _ = run_command(write.arguments, input: lines(1, write.last_input))
+    })
+
+    for name in io.list_names("idx") {
+      expect file_details.metadata("idx/{name}", follow: false)?.mode == 0o600
+    }
+  })
 }
 
 test "whatever fails, init can be run again" with scenarios {
