@@ -17,8 +17,6 @@
 - **Should a damaged index be repairable?** Here it isn't. Once a pending change needs a damaged
   page, every drain fails, and so does any change that overfills the pending area. The alternative
   is a command that drops the damaged tag.
-- **Who may read the journal?** It gets the permissions of any new file, and not those of `pages`.
-  So keep an index private by its folder's permissions.
 - **What is a list's "size"?** A list leaves the inline form by its count of records. It leaves its
   page when its packed bytes no longer fit there, since a limit by count would have to allow for
   the worst packing, and would leave most pages nine tenths empty.
@@ -39,6 +37,7 @@
 8. No command succeeds on a file that damage has cut short, or alters it. A kill, a power cut or a
    failing disk never makes a sound index count as cut short.
 9. Input whose last line is unfinished changes nothing.
+10. The journal's permissions are never wider than those of `pages`.
 
 ## Other rules
 - Tags are compared byte for byte, so case and spaces matter. `show` lists them in that order.
@@ -54,6 +53,10 @@
 - A list only changes form in a drain. `show` counts the records that are in place, and gives the
   pending changes apart.
 - A change that fails because of the disk may still have been made. It's safe to run it again.
+- A journal is made with mode 666, less the umask and any bit that `pages` lacks at that moment. A
+  later `chmod` of `pages` doesn't reach a journal, or the hidden draft of one, that a kill has
+  left. The next change removes those.
+- If `pages` has no read or write bit at all, a change fails with exit code 1, even for root.
 - Searches run side by side. A change that's next in line keeps later searches waiting until it's
   done.
 - To replace an index that's in use, rename its whole folder. A command that's under way stays with

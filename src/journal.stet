@@ -59,8 +59,17 @@ pub fn Journal.commit(self, folder: io.Folder, file: io.File) {
   }
 
   pages.check_length(file, @old_page_count)  // It may have been cut since it was opened.
-  folder.save(file_name, @encode())
+  folder.save(file_name, @encode(), mode: mode_for(file))
   @put_in_place(folder, file) catch io.Error(cause) { fail Unfinished { cause } }
+}
+
+// Returns the journal's mode, before the umask: that of any new file, less what `file` lacks.
+fn mode_for(file: io.File) -> Int {
+  mode = file_details.metadata_of(file).mode & 0o666
+
+  // A save can't make a file with no permissions. Only root gets this far with such pages.
+  if mode == 0 { fail file.error(:denied) }
+  mode
 }
 
 // Finishes a change that was interrupted. The caller holds the exclusive lock.

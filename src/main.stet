@@ -1,6 +1,7 @@
 // The command line. A command reads all of its input before it takes the index's lock, and gives
 // that up before it prints, so one command can be piped into another on the same index.
 import cli
+import file_details
 import io
 import streams
 import system
@@ -44,6 +45,7 @@ claim never uses files except [
   io.File.write_at,
   io.File.resize,
   io.File.sync,
+  file_details.metadata_of,
 ]
 
 // Keeps an index of which records have which tags, in the folder INDEX.

@@ -40,6 +40,8 @@ def keep_searching(expected, stop):
 random.seed(1)
 large = {random.getrandbits(62) for _ in range(100_000)}
 run("init")
+os.umask(0o022)
+os.chmod("idx/pages", 0o600)
 run("add", "large", "-", stdin=lines(large))
 
 journals_left = 0
@@ -57,6 +59,8 @@ with ThreadPoolExecutor(4) as pool:
         try:
             kill_drain(waits_for_journal=turn % 2 == 0)
             journals_left += os.path.exists("idx/journal")
+            for entry in os.scandir("idx"):
+                assert entry.stat().st_mode & 0o7777 == 0o600, f"{entry.name} isn't private"
             assert run("find", "large") == expected, "a search differed after a kill"
             run("check")
             run("drain")
