@@ -1,9 +1,13 @@
 # Notes
 
 ## Open questions about the spec
-- **Is an index that was rolled back "damaged"?** Rule 7 can only go by what's in the folder. An
-  older copy of any one page is reported, and so is an older journal. These can't be seen, and don't
-  count as damage here:
+- **Should the journal take the group of `pages` too?** Here only its permission bits follow `pages`.
+  Its owner, group and ACL are those of any new file. So if `pages` is 640 and was given to another
+  group, the group of whoever makes a change can read the journal, unless the folder is setgid.
+
+## The owner's decisions
+- **What can't be seen from the folder isn't damage.** An older copy of any one page is reported,
+  and so is an older journal. These can't be seen, and don't count under rule 7:
   - The first two pages are both put back as they were at one moment, as in a restore from a backup.
     If the file hasn't grown since, a command answers as of that moment, or reports damage if it
     reads a page that's newer, as `check` does.
@@ -14,16 +18,13 @@
     header's version, or has hit both of the first two pages. That looks like a power cut.
   - A page and its older copy were both written before pages had versions.
   - Damage happens to leave a 32-bit checksum right.
-- **Should a damaged index be repairable?** Here it isn't. Once a pending change needs a damaged
-  page, every drain fails, and so does any change that overfills the pending area. The alternative
-  is a command that drops the damaged tag.
-- **What is a list's "size"?** A list leaves the inline form by its count of records. It leaves its
-  page when its packed bytes no longer fit there, since a limit by count would have to allow for
-  the worst packing, and would leave most pages nine tenths empty.
-- **May a search wait for a drain?** Here it does, and then answers. It never fails because of one,
-  and after a kill it answers at once, without a repair.
-- **How large are tags and record numbers?** The spec gives no limits. A record number is any
-  unsigned 64-bit number. A tag has at most 1,000 bytes, so that several fit on a page.
+- **There's no repair command.** Once a pending change needs a damaged page, every drain fails, and
+  so does any change that overfills the pending area. The index has to be restored or built again.
+- **A list leaves its page by its packed bytes,** and the inline form by its count of records.
+- **A search may wait for a drain.** It never fails because of one. After a kill it may read the
+  whole journal, until the next change or `drain`.
+- **The limits stay.** A record number is any unsigned 64-bit number. A tag has at most 1,000 bytes,
+  so that several fit on a page.
 
 ## Rules that must always hold
 1. A search gives exactly the records that have all of its tags, in rising order, each once.

@@ -44,6 +44,9 @@ Standard input has to be empty or end with a newline, and lines may end in CR LF
 stops in the middle of a line changes nothing. Input that's cut between lines can't be detected, and
 is taken as whole. If its writer might die, save it to a file first.
 
+There's no repair command. Restore a damaged index from a copy of its whole folder, or build it
+again. If `pages` is cut short, every command reports that, and leaves the files as they are.
+
 ## How it's stored
 The file `pages` is made of checksummed pages of 4,096 bytes: a header, the pending area, a B+tree
 of the tags, and their lists. A list is packed as the gaps between its records, which take from one
@@ -59,7 +62,8 @@ says which version each page has to have.
 
 A change saves its new pages in the file `journal`, overwrites the old ones, and removes the
 journal. If it's interrupted, searches read through the journal, and the next change finishes it.
-So never delete a journal, and copy the whole folder, while no command is changing it.
+So never delete a journal, and copy the whole folder, while no command is changing it. A journal is
+made with no permission bit that `pages` lacks, so `chmod 600 idx/pages` keeps later ones private.
 
 Adding three million records to a tag takes under half a second and about 100 MB of memory, and
 they take 3 MB on disk if they're consecutive. A search reads its shortest list, and only those
@@ -102,10 +106,18 @@ The proofs don't say that a command succeeds when it should. That's only tested.
 **Damage**
 - No page passes its checksum as two different versions. That the ledger has each page's latest
   version is only tested.
+- An index only opens if its file was found to have all the pages that its header counts, or, beside
+  a journal, all those that it had before that change. The file is never resized to more than the
+  length that was last found. That a refused command writes nothing is only tested.
+
+**Permissions**
+- The journal is saved with a mode that has no bit beyond those of the last mode that was read. That
+  this is the mode of `pages`, and that the new file gets no more, is only tested.
 
 ## What's checked as it runs
 - Every page that's read has to have the right checksum, number, kind and version.
-- The file can't be longer than its header says.
+- The file can't be longer than its header says, or shorter, except for the pages that an unfinished
+  change adds. A change looks again for a cut before it saves its journal.
 - A journal has to have the right checksum, and be that of the file's last commit or its next,
   unless the file is too damaged to tell which those are.
 - A list that's read whole has to match its count. In a tree that's read whole, the nodes have to be
@@ -121,6 +133,9 @@ NOTES.md says what these can't see.
 - That a change is all or nothing, and that searches don't notice a drain. A kill, a power cut and
   a failing disk are simulated at each file operation, in `add`, `remove`, `batch` and `drain`, also
   while the tree of tags splits and merges. The built program is killed as it drains.
+- That none of those faults makes a sound file count as cut short, or leaves a file with a
+  permission that `pages` lacks.
+- That input that's cut at any byte within a line changes nothing.
 - That commands that run at once act as if they took turns, and that later searches can't keep out
   a change that's waiting.
 - That a search reads only its shortest list whole.
