@@ -1,9 +1,7 @@
 # Notes
 
 ## Open questions about the spec
-- **Should the journal take the group of `pages` too?** Here only its permission bits follow `pages`.
-  Its owner, group and ACL are those of any new file. So if `pages` is 640 and was given to another
-  group, the group of whoever makes a change can read the journal, unless the folder is setgid.
+None.
 
 ## The owner's decisions
 - **What can't be seen from the folder isn't damage.** An older copy of any one page is reported,
@@ -25,10 +23,13 @@
   whole journal, until the next change or `drain`.
 - **The limits stay.** A record number is any unsigned 64-bit number. A tag has at most 1,000 bytes,
   so that several fit on a page.
+- **The journal takes only the permission bits of `pages`.** Its owner, group and ACL are those of
+  any new file.
 
 ## Rules that must always hold
-1. A search gives exactly the records that have all of its tags, in rising order, each once.
-2. A drain never changes what a search gives: not before it, during it or after it.
+1. A search gives exactly the matching records, in order, each once, as of one moment. A record
+   matches if it's within the bounds, has a tag of every group, and has no `--not` tag.
+2. Neither a drain, a kill nor a list's form changes what a search gives.
 3. A change that was reported as done is never lost. One that's cut off by a kill, a power cut or
    a failing disk is made completely or not at all.
 4. A list's form follows its size, and adding and removing one record doesn't keep flipping it.
@@ -38,7 +39,9 @@
 8. No command succeeds on a file that damage has cut short, or alters it. A kill, a power cut or a
    failing disk never makes a sound index count as cut short.
 9. Input whose last line is unfinished changes nothing.
-10. The journal's permissions are never wider than those of `pages`.
+10. The journal's permission bits are never wider than those of `pages`.
+11. With any limit above 0, in either direction, the pages of a search joined together are exactly
+    its whole answer, and a count with no limit is that answer's length.
 
 ## Other rules
 - Tags are compared byte for byte, so case and spaces matter. `show` lists them in that order.
@@ -46,6 +49,10 @@
   It counts as pending until the next drain.
 - A tag with no records is the same as one that was never used. A search for it finds nothing, and
   exits with 0.
+- An `--or` is misplaced after any other option, even a flag, as in `cat --reverse --or dog`.
+- An option's value may also be joined to it, as in `--limit=50` or `--not=hidden`.
+- A search only reports damage in the pages that it reads. One with `--limit 0`, or with bounds that
+  leave nothing, still needs an index that opens.
 - In a batch, the last change to a record is the one that counts. Empty lines are skipped.
 - A command with any bad input changes nothing. It names the first bad line. A last line with no
   newline is reported as that, whatever it holds, even only a space, a CR or a byte-order mark.
@@ -64,7 +71,8 @@
   the old one. The folder may be a symbolic link, but the files in it may not.
 - An index from before pages had versions (`tagindex 1`) is read as it is. After its first change,
   the program that made it reports it as damaged.
-- A change holds its input and its new pages in memory, and a search holds its shortest list.
+- A change holds its input and its new pages in memory. A search holds one leaf of each tag's list,
+  and, unless it's a count, the records that it will print.
 - A file that's longer or shorter than its header says counts as damaged, for every command.
 - Beside a journal, a file may lack any part of the pages that the journal's change adds, since the
   change may have been interrupted there. One that's shorter than it was before that change is cut

@@ -64,6 +64,7 @@ A change saves its new pages in the file `journal`, overwrites the old ones, and
 journal. If it's interrupted, searches read through the journal, and the next change finishes it.
 So never delete a journal, and copy the whole folder, while no command is changing it. A journal is
 made with no permission bit that `pages` lacks, so `chmod 600 idx/pages` keeps later ones private.
+It doesn't take the group or the ACL of `pages`. If that matters, restrict the folder.
 
 Adding three million records to a tag takes under half a second and about 100 MB of memory, and
 they take 3 MB on disk if they're consecutive. A search reads its shortest list, and only those
