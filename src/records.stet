@@ -13,6 +13,13 @@ pub spec fn includes(whole: [Record], part: [Record]) -> Bool {
   every record in part { whole.has(record) }
 }
 
+// The record numbers from `low` to `high`, with both ends. It's empty if `low` is the greater.
+pub data Span { low: Record, high: Record }
+
+pub const all_numbers = Span { low: 0, high: Record.max_value() }
+
+pub fn Span.has(self, record: Record) -> Bool { @low <= record <= @high }
+
 // Returns the records that are in either list.
 pub fn union(a: [Record], b: [Record]) -> List<Record> {
   claim if rises(a) and rises(b) { rises(result) }
