@@ -1,5 +1,5 @@
-// What a run of changes does to one tag's records. A search and a drain both go through `apply`.
-import ./records { Record, difference, intersection, rises, union }
+// What a run of changes does to one tag's records.
+import ./records { Record, Span, difference, rises, union, within }
 
 pub data Change { record: Record, is_add: Bool }
 
@@ -73,16 +73,11 @@ pub fn Delta.apply(self, stored: [Record]) -> List<Record> {
   union(difference(stored, @removed), @added)
 }
 
-// Returns the candidates that have the tag. `stored` only needs the records that are candidates.
-pub fn Delta.narrow(self, candidates: [Record], stored: [Record]) -> List<Record> {
-  claim if rises(candidates) { rises(result) }
-  claim if rises(candidates) and rises(stored) {
-    every record: Record {
-      result.has(record) == (candidates.has(record) and @leaves_tagged(record, stored.has(record)))
-    }
-  }
-
-  intersection(candidates, @apply(stored))
+// Does what `apply` does, for just the records in the span.
+pub fn Delta.apply_within(self, span: Span, stored: [Record]) -> List<Record> {
+  (added, removed) = (within(@added, span), within(@removed, span))
+  if added.is_empty() and removed.is_empty() { return copy within(stored, span) }
+  union(difference(within(stored, span), removed), added)
 }
 
 // Returns one delta that does what this one and then `later` do.

@@ -17,6 +17,7 @@ test "a delta does what its changes do, one at a time" (
 
   delta = Delta.of(changes_of(earlier)).followed_by(Delta.of(changes_of(later)))
   expect delta.apply(start) == model.keys().sorted()
-  expect delta.narrow([1, 3], start) == model.keys().sorted().filter(r => r == 1 or r == 3)
+  expect delta.apply_within(Span { low: 1, high: 3 }, start)
+    == model.keys().sorted().filter(r => 1 <= r <= 3)
   expect delta.added.all(record => not delta.removed.has(record))
 }

@@ -58,7 +58,7 @@ pub fn look_up(file: Pager, wanted: [Tag]) -> List<Entry> {
   found
 }
 
-fn entry_in(leaf: [Entry], tag: Tag) -> Entry {
+pub fn entry_in(leaf: [Entry], tag: Tag) -> Entry {
   claim result.tag == tag and (leaf.has(result) or result.list == :inline([]))
   claim if is_in_order(leaf) {
     every entry in leaf {

@@ -1,12 +1,13 @@
 // What the commands do to an index. Each call takes the lock, and has given it up when it returns.
 import ./deltas { Delta }
 import ./directory { Entry }
-import ./lists { Stored }
 import ./pager { Pager }
 import ./pending { Pending }
-import ./records { Record, rises }
+import ./queries { Query }
+import ./records { Record }
 import ./report { TagReport }
-import ./tags { Tag }
+import ./search
+import ./tags { Tag, in_order }
 
 // Makes all of the changes, or none. They wait in the pending area, unless they would overfill it.
 // Then they're drained along with what was waiting, in the same commit.
@@ -52,72 +53,11 @@ fn put_in_place(edit file: Pager, waiting: Pending) {
   pending.clear(edit file)
 }
 
-// Returns the records that have all of the tags, in rising order.
-pub fn find(folder: Path, wanted: [Tag]) -> List<Record> {
-  require not wanted.is_empty()
-
-  // The answer is that of `intersect`, for the pending area and the entries of just these tags.
-  claim if succeeds {
-    any intersect(_, waiting, entries) returned found {
-      found == result
-        and any pending.load(_) returned loaded { identical(loaded, waiting) }
-        and any directory.look_up(_, asked) returned looked_up {
-          looked_up == entries and every tag: Tag { asked.has(tag) == wanted.has(tag) }
-        }
-    }
-  }
-
+// Returns the records that match, in rising order.
+pub fn find(folder: Path, query: Query) -> List<Record> {
   file = pager.open(folder, :search)
   waiting = pending.load(file)
-  intersect(file, waiting, directory.look_up(file, in_order(wanted)))
-}
-
-// Every list that was read was in order, and had the record just if it's one of the `holders`.
-spec fn reads_agree(record: Record, holders: [Stored]) -> Bool {
-  every Stored.read_all(list, _) returned contents {
-    rises(contents.items) and contents.items.has(record) == holders.has(list)
-  }
-    and every Stored.among(list, _, candidates) returned found {
-      rises(found) and if candidates.has(record) { found.has(record) == holders.has(list) }
-    }
-}
-
-// Returns the records that have every entry's tag, once the pending changes are counted.
-fn intersect(file: Pager, waiting: Pending, entries: [Entry]) -> List<Record> {
-  claim every record: Record, holders: List<Stored> {
-    if succeeds and reads_agree(record, holders) {
-      rises(result)
-        and result.has(record) == every entry in entries {
-          waiting.leaves_tagged(entry.tag, record, holders.has(entry.list))
-        }
-    }
-  }
-
-  // Only the shortest list is read whole. The others are asked about what's left of it.
-  by_size = entries.sorted_by(entry => entry.list.count())
-  var found = waiting.delta_of(by_size[0].tag).apply(by_size[0].list.read_all(file).items)
-  for at in 1..by_size.size {
-    invariant every record: Record, holders: List<Stored> {
-      if reads_agree(record, holders) {
-        rises(found)
-          and found.has(record) == every done in by_size[..at] {
-            waiting.leaves_tagged(done.tag, record, holders.has(done.list))
-          }
-      }
-    }
-
-    entry = by_size[at]
-    found = waiting.delta_of(entry.tag).narrow(found, entry.list.among(file, found))
-  }
-
-  found
-}
-
-fn in_order(wanted: [Tag]) -> List<Tag> {
-  claim every tag: Tag { result.has(tag) == wanted.has(tag) }
-  claim result.strictly_sorted((a, b) => a < b)
-
-  Set.of(wanted).keys().sorted()
+  search.run(file, waiting, directory.look_up(file, in_order(query.tags())), query)
 }
 
 // Says how the tags are stored. With none, it reports on every tag that's stored or pending.

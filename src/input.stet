@@ -1,4 +1,5 @@
 // Reads tags, record numbers and batches as the user writes them.
+import system
 import ./deltas { Change, Delta }
 import ./records { Record }
 import ./tags { Tag }
@@ -8,9 +9,12 @@ pub table Problem | message: LogLine {
   bad_record      | "a record is a whole number from 0 to 18446744073709551615"
   bad_change      | "expected +RECORD TAG or -RECORD TAG"
   unfinished_line | "the input doesn't end with a newline, so it may have been cut short"
+  no_group        | "a search needs a tag that isn't after --not"
+  misplaced_or    | "--or has to come directly after a tag of its group"
 }
 
 pub fn parse_tag(bytes: [u8]) -> Tag { tags.parse(bytes) else fail Problem.bad_tag }
+pub fn tag_of(argument: Text) -> Tag { parse_tag(system.raw_name_bytes(argument)) }
 pub fn parse_record(digits: [u8]) -> Record { digits.to_u64() else fail Problem.bad_record }
 
 // Changes to any number of tags. Each tag's are in the order that they were given.

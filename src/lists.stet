@@ -78,19 +78,6 @@ pub fn Stored.read_all(self, file: Pager) -> Contents<Record> {
   contents
 }
 
-// Returns the candidates that are in the list. In a tree, it only reads the leaves that they're in.
-pub fn Stored.among(self, file: Pager, candidates: [Record]) -> List<Record> {
-  :tree(_, root) = self else return records.intersection(candidates, @read_all(file).items)
-  var found = List<Record>()
-  trees.search<Record, Record>(
-    file,
-    root,
-    candidates,
-    (leaf, share) => found.append(records.intersection(share, leaf)),
-  )
-  found
-}
-
 // Changes the list's pages, and returns what's now to be kept beside the tag.
 pub fn Stored.change(self, edit file: Pager, delta: Delta) -> Stored {
   // Either `store` asks the rule, or the rule would give this form to any list of this length.

@@ -20,7 +20,6 @@ test "a list has the same records in every form" {
 
   expect stored.form() == form and stored.count() == count
   expect stored.read_all(file).items == list
-  expect stored.among(file, [1, 2, 3, 64, 8178]) == [Record(2), 64, 8178].filter(r => list.has(r))
   expect decode(stored.encode()) == stored
 }
 

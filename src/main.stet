@@ -8,10 +8,11 @@ import system
 import ./audit
 import ./deltas { Delta }
 import ./index
-import ./input { Problem }
+import ./input { Problem, tag_of }
 import ./journal
 import ./pager
 import ./pages { Damaged }
+import ./queries { Term }
 import ./records { Record }
 import ./tags { Tag }
 
@@ -56,7 +57,7 @@ type Command =
   | add(tag: Text, records: Words)  // tag some records; - reads them from standard input
   | remove(tag: Text, records: Words)  // take a tag off some records, given as for add
   | batch  // make all the changes on standard input: +RECORD TAG or -RECORD TAG
-  | find(tags: Words)  // list the records that have all of the tags
+  | find(terms: List<Term>)  // list the records that have a tag of every group
   | show(tags: List<Text>)  // say how these tags are stored, or else all of them
   | drain  // move the pending changes into place
   | check  // read the whole index, and report any damage
@@ -80,7 +81,7 @@ fn run(folder: Path, command: Command) {
       each_input_line(line => batch.add_line(line))
       index.change(folder, batch.into_deltas())
     }
-    :find(words) => print_records(index.find(folder, words.map(tag_of)))
+    :find(terms) => print_records(index.find(folder, queries.parse(terms)))
     :show(words) => {
       reports = index.show(folder, words.map(tag_of))
       io.with_stdout(add => for report in reports { add(report.line()) })
@@ -98,8 +99,6 @@ fn change_tag(folder: Path, take tag: Tag, take delta: Delta) {
   changes[tag] = delta
   index.change(folder, changes)
 }
-
-fn tag_of(argument: Text) -> Tag { input.parse_tag(system.raw_name_bytes(argument)) }
 
 fn records_of(arguments: [Text]) -> List<Record> {
   var records = List<Record>()

@@ -137,6 +137,77 @@ test "a command with any bad input changes nothing" with scenarios {
   })
 }
 
+// Runs a scene on a few tagged photos, whose changes are either pending or drained.
+fn with_photos(scene: fn()) {
+  with_index(() => {
+    change("add cat 0 2 3 5 9 10 18446744073709551615")
+    change("add dog 3 4 6 7 10 12")
+    change("add 2025 0 2 3 4")
+    change("add 2026 5 6 9 10 11 18446744073709551615")
+    change("add hidden 2 9 11")
+    change("batch", "+3 -raw\n+6 -raw\n+8 -raw\n+1 --or\n+6 --or\n")
+    if each(false, true) { change("drain") }
+    change("batch", "-9 hidden\n-4 dog\n")
+    scene()
+  })
+}
+
+// Returns what a search prints, with a space in place of each line's end but the last.
+fn found_by(search: Str) -> Text { output_of("find {search}").lines().join(" ") }
+
+test "a match has a tag of every group, and none of the --not tags" with scenarios {
+  with_photos(() => {
+    expect output_of("find cat --or dog 2025 --or 2026 --not hidden")
+      == "0\n3\n5\n6\n9\n10\n18446744073709551615\n"
+    expect found_by("--not 2025 dog --not hidden --and 2026 --or -raw --not cat") == "6"
+    expect found_by("dog --or dog --or unused dog --not unused --not unused") == "3 6 7 10 12"
+    expect found_by("dog --or 2025 --not dog") == "0 2 4" and found_by("dog --not dog") == ""
+    expect found_by("unused --or missing") == "" and found_by("dog --not=cat") == "6 7 12"
+  })
+}
+
+test "an option takes any word as its tag, and each word after -- is a plain tag" with scenarios {
+  with_photos(() => {
+    expect found_by("--and -raw --or --or --not cat") == "1 6 8"
+    expect found_by("dog -- -raw --or") == "6" and found_by("dog -- --not cat") == ""
+    for tag in ["--", "-h", "--help", "--not", "--and=x", "-", "-5"] {
+      change("add -- {tag} 7 8")
+      expect found_by("--and {tag}") == "7 8" and found_by("-- {tag}") == "7 8"
+      expect found_by("hidden --or {tag} dog") == "7"
+      expect found_by("--not {tag} dog") == "3 6 10 12"
+    }
+
+    expect found_by("-5 - dog") == "7"
+  })
+}
+
+const misplaced_or = "--or has to come directly after a tag of its group"
+
+fn expect_refused(search: Str) {
+  result = run_command("idx find {search}")
+  expect result.exit_code == 2 and result.stdout == ""
+}
+
+test "a search with no group, a misplaced --or or a bad tag is refused" with scenarios {
+  with_photos(() => {
+    for search in ["", "--", "--not cat"] {
+      expect run_command("idx find {search}")
+        == failure(2, "a search needs a tag that isn't after --not")
+    }
+
+    for search in ["--or cat", "--or cat dog", "cat --not hidden --or dog"] {
+      expect run_command("idx find {search}") == failure(2, misplaced_or)
+    }
+
+    for option in ["--and", "--or", "--not"] {
+      expect run_command("idx find cat {option} ''") == failure(2, bad_tag)
+      expect_refused("cat {option}")
+    }
+
+    expect_refused("cat -raw")
+  })
+}
+
 const unfinished_line = "the input doesn't end with a newline, so it may have been cut short"
 
 test "input that stops in the middle of a line changes nothing" with scenarios {

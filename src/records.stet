@@ -17,8 +17,15 @@ pub spec fn includes(whole: [Record], part: [Record]) -> Bool {
 pub data Span { low: Record, high: Record }
 
 pub const all_numbers = Span { low: 0, high: Record.max_value() }
+pub const no_numbers = Span { low: 1, high: 0 }
 
 pub fn Span.has(self, record: Record) -> Bool { @low <= record <= @high }
+
+// Returns the records that are in the span.
+pub fn within(records: [Record], span: Span) -> [Record] {
+  rest = records[records.partition_point(record => record < span.low)..]
+  rest[..rest.partition_point(record => record <= span.high)]
+}
 
 // Returns the records that are in either list.
 pub fn union(a: [Record], b: [Record]) -> List<Record> {

@@ -1,0 +1,64 @@
+// A search's place in the lists of its tags. It only holds one leaf of each.
+import ./deltas { Delta }
+import ./leaves { Leaf, Reader }
+import ./lists { Stored }
+import ./pager { Pager }
+import ./records { Record, Span, difference, intersection, no_numbers, union, within }
+
+// One tag's records, with its pending changes counted.
+pub type Cursor { reader: Reader, delta: Delta, leaf: Leaf }
+
+pub fn Cursor.new(take list: Stored, take delta: Delta) -> Cursor {
+  Cursor { reader: Reader(list), delta, leaf: Leaf { span: no_numbers, records: [] } }
+}
+
+fn Cursor.move_to(edit self, file: Pager, start: Record) {
+  if not @leaf.span.has(start) { @leaf = @reader.leaf_at(file, start) }
+}
+
+// The records that have any of some tags.
+pub type Group { cursors: List<Cursor> }
+
+pub fn Group.new(take cursors: List<Cursor>) -> Group { Group { cursors } }
+
+// This is about how many records the group has. It's only used to plan a search.
+pub fn Group.stored_count(self) -> Int { @cursors.sum(cursor => Int(cursor.reader.list.count())) }
+
+// Reads the leaves at `start`, and returns the span from there that all of them cover.
+pub fn Group.move_to(edit self, file: Pager, start: Record) -> Span {
+  var high = Record.max_value()
+  for edit cursor in @cursors {
+    cursor.move_to(file, start)
+    high = min(high, cursor.leaf.span.high)
+  }
+
+  Span { low: start, high }
+}
+
+// The span has to be within the one that `move_to` returned.
+pub fn Group.records_in(self, span: Span) -> List<Record> { union_in(@cursors, span) }
+
+// This goes by halves, so that a record is only merged a few times, however many tags there are.
+fn union_in(cursors: [Cursor], span: Span) -> List<Record> {
+  if cursors.is_empty() { return [] }
+  if cursors.size == 1 {
+    return cursors[0].delta.apply_within(span, cursors[0].leaf.records)
+  }
+
+  half = cursors.size / 2
+  union(union_in(cursors[..half], span), union_in(cursors[half..], span))
+}
+
+// Returns those of the candidates that are in the group, or else those that aren't. It only reads
+// the leaves that could have one.
+pub fn Group.select(edit self, file: Pager, candidates: [Record], in_group: Bool) -> List<Record> {
+  var kept = List<Record>(), done = 0
+  while done < candidates.size {
+    share = within(candidates[done..], @move_to(file, candidates[done]))
+    members = @records_in(Span { low: share[0], high: share[share.size - 1] })
+    kept.append(if in_group { intersection(share, members) } else { difference(share, members) })
+    done += share.size
+  }
+
+  kept
+}
