@@ -7,12 +7,16 @@ fn add(tag: Tag, records: [Record]) {
 }
 
 // Returns how many reads the search makes beyond those for a tag that's inline.
-fn extra_reads(wanted: [Tag], expected: [Record]) -> Int {
+fn reads_of(query: Query, expected: [Record]) -> Int {
   start = Disk.read_at.calls.size
   _ = find("index", Query { groups: [["inline"]] })
   middle = Disk.read_at.calls.size
-  expect find("index", Query { groups: wanted.map(tag => [copy tag]) }) == expected.list()
+  expect find("index", query) == expected.list()
   (Disk.read_at.calls.size - middle) - (middle - start)
+}
+
+fn extra_reads(wanted: [Tag], expected: [Record]) -> Int {
+  reads_of(Query { groups: wanted.map(tag => [copy tag]) }, expected)
 }
 
 test "a search reads its shortest list, and only the leaves of the others that could match" {
@@ -31,7 +35,40 @@ test "a search reads its shortest list, and only the leaves of the others that c
   expect extra_reads([long, "unknown"], []) == 0
 }
 
-// These are drawn. A run is empty, inline, packed, or a tree whose leaves are dense or sparse.
+// Makes an index whose long tags have a branch and ten leaves, or five for "even". The 100 records
+// of "spread" are all over them.
+fn make_long_tags() {
+  pager.create("index")
+  add("inline", [7, 9, 39_000, 50_000])
+  add("spread", List.filled_by(100, i => Record(400 * i)))
+  add("even", List.filled_by(20_000, i => Record(2 * i)))
+  add("long", List.filled_by(40_000, i => Record(i)))
+  add("twin", List.filled_by(40_000, i => Record(i)))
+}
+
+test "a search skips what's outside its bounds, and stops soon after its limit" {
+  make_long_tags()
+  long = Query { groups: [["long"]] }
+  expect reads_of(Query { ..long, limit: 2 }, [0, 1]) == 2
+  expect reads_of(Query { ..long, after: 21_000, limit: 2 }, [21_001, 21_002]) == 2
+  expect reads_of(Query { ..long, after: 21_000, before: 21_003 }, [21_001, 21_002]) == 2
+  expect reads_of(Query { ..long, limit: 0 }, []) == 0
+  expect reads_of(Query { ..long, after: 5, before: 5 }, []) == 0
+
+  several = Query { groups: [["long"], ["twin", "long"]], excluded: ["even"], after: 21_000 }
+  expect reads_of(Query { ..several, limit: 2 }, [21_001, 21_003]) == 8
+
+  // The first batch of candidates is in four of the ten leaves.
+  expect reads_of(Query { groups: [["long"], ["spread"]], limit: 1 }, [0]) == 6
+}
+
+test "a rare tag only reads the leaves that could match of a long group or a long --not tag" {
+  make_long_tags()
+  expect reads_of(Query { groups: [["long", "twin"], ["inline"]] }, [7, 9, 39_000]) == 6
+  expect reads_of(Query { groups: [["inline"]], excluded: ["long"] }, [50_000]) == 3
+}
+
+// A run is inline, packed, or a tree whose leaves are dense or sparse.
 type Color = red | green | blue | gray
 type Offset = Int where 0 <= it <= 12
 
@@ -59,7 +96,15 @@ type Steps = List<Step> where it.size <= 8
 type Colors = List<Color> where 1 <= it.size <= 3
 type Groups = List<Colors> where 1 <= it.size <= 3
 
-data Draft { groups: Groups, excluded: Colors? }
+// A bound is one of the records of a run.
+data Bound { place: Place, position: u16 }
+
+fn Bound.record(self) -> Record {
+  records = @place.records()
+  records[Int(@position) % records.size]
+}
+
+data Draft { groups: Groups, excluded: Colors?, after: Bound?, before: Bound?, limit: u16? }
 type Drafts = List<Draft> where 1 <= it.size <= 4
 
 fn Color.tag(self) -> Tag { @name }
@@ -68,6 +113,9 @@ fn Draft.query(self) -> Query {
   Query {
     groups: @groups.map(group => group.map(color => color.tag())),
     excluded: (@excluded?.list() else []).map(color => color.tag()),
+    after: @after.map(bound => bound.record()),
+    before: @before.map(bound => bound.record()),
+    limit: @limit.map(count => u64(count)),
   }
 }
 
@@ -98,10 +146,15 @@ fn build(starts: [Place; 4], steps: [Step]) -> Model {
 fn Model.find(self, query: Query) -> List<Record> {
   var all = Set<Record>()
   for tag in query.groups[0] { all.add_all(@tagged[tag]) }
-  all.keys().sorted().filter(record => {
+  var found = all.keys().sorted().filter(record => {
     query.groups.all(group => group.any(tag => @tagged[tag].has(record)))
       and not query.excluded.any(tag => @tagged[tag].has(record))
   })
+
+  if query.after is some(bound) { found.retain(record => record > bound) }
+  if query.before is some(bound) { found.retain(record => record < bound) }
+  if query.limit is some(count) { found.truncate(Int(count)) }
+  found
 }
 
 test "any search agrees with plain sets" (starts: [Place; 4], steps: Steps, drafts: Drafts) {

@@ -11,6 +11,8 @@ pub table Problem | message: LogLine {
   unfinished_line | "the input doesn't end with a newline, so it may have been cut short"
   no_group        | "a search needs a tag that isn't after --not"
   misplaced_or    | "--or has to come directly after a tag of its group"
+  bad_number      | "N is a whole number from 0 to 18446744073709551615"
+  repeated_option | "only --and, --or and --not can be given more than once"
 }
 
 pub fn parse_tag(bytes: [u8]) -> Tag { tags.parse(bytes) else fail Problem.bad_tag }

@@ -181,6 +181,27 @@ test "an option takes any word as its tag, and each word after -- is a plain tag
   })
 }
 
+test "bounds leave out their own records, and a limit counts what's left" with scenarios {
+  with_photos(() => {
+    expect output_of("find cat --after 0 --not dog --limit 3 --not hidden")
+      == "5\n9\n18446744073709551615\n"
+    expect found_by("--before 10 cat --after 2") == "3 5 9"
+    expect found_by("cat --limit 002 2026") == "5 9" and found_by("dog --limit=1") == "3"
+    expect found_by("cat --before 1 --limit 18446744073709551615") == "0"
+    expect found_by("cat --after 18446744073709551614") == "18446744073709551615"
+    for options in [
+      "--limit 0",
+      "--before 0",
+      "--after 18446744073709551615",
+      "--after 2 --before 3",
+      "--after 3 --before 3",
+      "--after 9 --before 2",
+    ] {
+      expect found_by("cat {options}") == ""
+    }
+  })
+}
+
 const misplaced_or = "--or has to come directly after a tag of its group"
 
 fn expect_refused(search: Str) {
@@ -205,6 +226,27 @@ test "a search with no group, a misplaced --or or a bad tag is refused" with sce
     }
 
     expect_refused("cat -raw")
+  })
+}
+
+test "a bad or missing N is refused, as is an option that's given twice or splits a group"
+    with scenarios {
+  with_index(() => {
+    for option in ["--after", "--before", "--limit"] {
+      for word in ["x", "-1", "+1", "1.5", "''", "' 1'", "18446744073709551616"] {
+        expect run_command("idx find cat {option} {word}")
+          == failure(2, "N is a whole number from 0 to 18446744073709551615")
+      }
+
+      expect_refused("cat {option}")
+      expect_refused("cat {option} --not dog")
+    }
+
+    for option in ["--after 1", "--before 1", "--limit 1"] {
+      expect run_command("idx find {option} cat {option}")
+        == failure(2, "only --and, --or and --not can be given more than once")
+      expect run_command("idx find cat {option} --or dog") == failure(2, misplaced_or)
+    }
   })
 }
 

@@ -1,6 +1,7 @@
 // What a search asks for, and how that's written on the command line.
 import cli { AnyText }
 import ./input { Problem, tag_of }
+import ./records { Record, Span, no_numbers }
 import ./tags { Tag }
 
 pub type Term =
@@ -8,21 +9,38 @@ pub type Term =
   | group(AnyText)        // start a group, with a tag that may begin with a dash
   | alternative(AnyText)  // add a tag to the group that's directly before this
   | without(AnyText)      // leave out the records that have this tag
+  | after(Text)           // keep only the records above N
+  | before(Text)          // keep only the records below N
+  | limit(Text)           // stop at N records
 
 pub Term is cli.Cli {
-  plain as "TAG", group as "--and TAG", alternative as "--or TAG", without as "--not TAG"
+  plain as "TAG",
+  group as "--and TAG",
+  alternative as "--or TAG",
+  without as "--not TAG",
+  after as "--after N",
+  before as "--before N",
+  limit as "--limit N"
 }
 
-pub data Query { groups: List<List<Tag>>, excluded: List<Tag> = [] }
-
-// Whether a record that has just these tags is one that the search is for.
-pub spec fn Query.accepts(self, its_tags: [Tag]) -> Bool {
-  (every group in @groups {
-    any tag in group { its_tags.has(tag) }
-  }) and every tag in @excluded { not its_tags.has(tag) }
+pub data Query {
+  groups: List<List<Tag>>,
+  excluded: List<Tag> = [],
+  after: Record? = none,
+  before: Record? = none,
+  limit: u64? = none,
 }
 
 pub fn Query.tags(self) -> List<Tag> { @groups.flatten() + @excluded }
+
+// Returns the numbers that are between the bounds.
+pub fn Query.span(self) -> Span {
+  if @after == Record.max_value() or @before == 0 { return no_numbers }
+  Span {
+    low: if @after is some(bound) { bound + 1 } else { 0 },
+    high: if @before is some(bound) { bound - 1 } else { Record.max_value() },
+  }
+}
 
 pub fn parse(terms: [Term]) -> Query {
   var query = Query { groups: [] }, is_in_group = false
@@ -35,6 +53,9 @@ pub fn parse(terms: [Term]) -> Query {
         query.groups[query.groups.size - 1].push(tag_of(word.text()))
       }
       :without(word) => query.excluded.push(tag_of(word.text()))
+      :after(word) => set_number(edit query.after, word)
+      :before(word) => set_number(edit query.before, word)
+      :limit(word) => set_number(edit query.limit, word)
     }
 
     is_in_group = term is :plain(_) | :group(_) | :alternative(_)
@@ -42,4 +63,9 @@ pub fn parse(terms: [Term]) -> Query {
 
   if query.groups.is_empty() { fail Problem.no_group }
   query
+}
+
+fn set_number(edit option: u64?, word: Str) {
+  if option is not none { fail Problem.repeated_option }
+  option = word.to_u64() else fail Problem.bad_number
 }

@@ -5,23 +5,31 @@ import ./directory { Entry }
 import ./pager { Pager }
 import ./pending { Pending }
 import ./queries { Query }
-import ./records { Record }
+import ./records { Record, Span }
 import ./tags { Tag, in_order }
 
 // A match has to be in the group, or else has not to be.
 data Filter { group: Group, is_wanted: Bool }
 
-type Search { lead: Group, filters: List<Filter>, found: List<Record> = [] }
+type Search { lead: Group, filters: List<Filter>, limit: u64, found: List<Record> = [] }
+
+// Near its limit, a search still tries this many candidates at once, in case few of them match.
+const min_batch_size = 32
 
 // Returns the matches in rising order. The entries have to be those of the query's tags, in order.
 pub fn run(file: Pager, waiting: Pending, entries: [Entry], query: Query) -> List<Record> {
-  var search = plan(waiting, entries, query), start: Record = 0
-  loop {
-    span = search.lead.move_to(file, start)
-    search.add_matches(file, search.lead.records_in(span))
-    start = span.high.checked_add(1) else return search.found
+  var search = plan(waiting, entries, query), rest = query.span()
+  while rest.low <= rest.high and search.room() > 0 {
+    end = min(search.lead.move_to(file, rest.low).high, rest.high)
+    search.add_matches(file, search.lead.records_in(Span { low: rest.low, high: end }))
+    rest.low = end.checked_add(1) else break
   }
+
+  search.found
 }
+
+// Returns how many more matches are wanted.
+fn Search.room(self) -> u64 { @limit - u64(@found.size) }
 
 fn plan(waiting: Pending, entries: [Entry], query: Query) -> Search {
   var filters = Set.of(query.groups)
@@ -34,7 +42,7 @@ fn plan(waiting: Pending, entries: [Entry], query: Query) -> Search {
     filters.push(Filter { group: group_of(waiting, entries, query.excluded), is_wanted: false })
   }
 
-  Search { lead, filters }
+  Search { lead, filters, limit: query.limit else u64.max_value() }
 }
 
 fn group_of(waiting: Pending, entries: [Entry], wanted: [Tag]) -> Group {
@@ -44,10 +52,26 @@ fn group_of(waiting: Pending, entries: [Entry], wanted: [Tag]) -> Group {
   )
 }
 
-fn Search.add_matches(edit self, file: Pager, take candidates: List<Record>) {
+// Each candidate may cost a leaf of every other list, so it tries few more than it has room for.
+fn Search.add_matches(edit self, file: Pager, candidates: [Record]) {
+  var done = 0
+  while done < candidates.size and @room() > 0 {
+    batch = first_of(candidates[done..], max(@room(), min_batch_size))
+    matches = @narrow(file, batch)
+    @found.extend(first_of(matches, @room()))
+    done += batch.size
+  }
+}
+
+fn first_of(list: [Record], count: u64) -> [Record] { list[..Int(min(count, u64(list.size)))] }
+
+// Returns the candidates that pass every filter.
+fn Search.narrow(edit self, file: Pager, candidates: [Record]) -> List<Record> {
+  var kept = copy candidates
   for edit filter in @filters {
-    candidates = filter.group.select(file, candidates, in_group: filter.is_wanted)
+    if kept.is_empty() { break }
+    kept = filter.group.select(file, kept, in_group: filter.is_wanted)
   }
 
-  @found.append(candidates)
+  kept
 }
