@@ -1,19 +1,31 @@
-// A search's place in the lists of its tags. It only holds one leaf of each.
+// A search's place in the lists of its tags. It only holds one leaf of each. Apart from what a
+// Reader is asked and gives, every number here is an image in the search's order.
 import ./deltas { Delta }
 import ./leaves { Leaf, Reader }
 import ./lists { Stored }
+import ./orders { Order }
 import ./pager { Pager }
 import ./records { Record, Span, difference, intersection, no_numbers, union, within }
 
 // One tag's records, with its pending changes counted.
-pub type Cursor { reader: Reader, delta: Delta, leaf: Leaf }
+pub type Cursor { reader: Reader, order: Order, delta: Delta, leaf: Leaf }
 
-pub fn Cursor.new(take list: Stored, take delta: Delta) -> Cursor {
-  Cursor { reader: Reader(list), delta, leaf: Leaf { span: no_numbers, records: [] } }
+pub fn Cursor.new(take list: Stored, delta: Delta, order: Order) -> Cursor {
+  Cursor {
+    reader: Reader(list),
+    order,
+    delta: Delta.new(order.image_of_list(delta.added), order.image_of_list(delta.removed)),
+    leaf: Leaf { span: no_numbers, records: [] },
+  }
 }
 
 fn Cursor.move_to(edit self, file: Pager, start: Record) {
-  if not @leaf.span.has(start) { @leaf = @reader.leaf_at(file, start) }
+  if @leaf.span.has(start) { return }
+  leaf = @reader.leaf_at(file, @order.image(start))
+  @leaf = Leaf {
+    span: @order.image_of_span(leaf.span),
+    records: @order.image_of_list(leaf.records),
+  }
 }
 
 // The records that have any of some tags.

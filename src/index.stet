@@ -53,7 +53,7 @@ fn put_in_place(edit file: Pager, waiting: Pending) {
   pending.clear(edit file)
 }
 
-// Returns the records that match, in rising order.
+// Returns the records that match, in the query's order.
 pub fn find(folder: Path, query: Query) -> List<Record> {
   file = pager.open(folder, :search)
   waiting = pending.load(file)

@@ -1,4 +1,5 @@
 import system { FakeDisk }
+import ./orders { Order }
 
 with Fs, Disk, FileInfo, FileControl = FakeDisk.new()
 
@@ -52,11 +53,14 @@ test "a search skips what's outside its bounds, and stops soon after its limit" 
   expect reads_of(Query { ..long, limit: 2 }, [0, 1]) == 2
   expect reads_of(Query { ..long, after: 21_000, limit: 2 }, [21_001, 21_002]) == 2
   expect reads_of(Query { ..long, after: 21_000, before: 21_003 }, [21_001, 21_002]) == 2
+  expect reads_of(Query { ..long, order: :falling, limit: 2 }, [39_999, 39_998]) == 2
+  expect reads_of(Query { ..long, order: :falling, before: 21_000, limit: 1 }, [20_999]) == 2
   expect reads_of(Query { ..long, limit: 0 }, []) == 0
   expect reads_of(Query { ..long, after: 5, before: 5 }, []) == 0
 
   several = Query { groups: [["long"], ["twin", "long"]], excluded: ["even"], after: 21_000 }
   expect reads_of(Query { ..several, limit: 2 }, [21_001, 21_003]) == 8
+  expect reads_of(Query { ..several, order: :falling, limit: 2 }, [39_999, 39_997]) == 8
 
   // The first batch of candidates is in four of the ten leaves.
   expect reads_of(Query { groups: [["long"], ["spread"]], limit: 1 }, [0]) == 6
@@ -104,7 +108,15 @@ fn Bound.record(self) -> Record {
   records[Int(@position) % records.size]
 }
 
-data Draft { groups: Groups, excluded: Colors?, after: Bound?, before: Bound?, limit: u16? }
+data Draft {
+  groups: Groups,
+  excluded: Colors?,
+  after: Bound?,
+  before: Bound?,
+  order: Order,
+  limit: u16?,
+}
+
 type Drafts = List<Draft> where 1 <= it.size <= 4
 
 fn Color.tag(self) -> Tag { @name }
@@ -115,6 +127,7 @@ fn Draft.query(self) -> Query {
     excluded: (@excluded?.list() else []).map(color => color.tag()),
     after: @after.map(bound => bound.record()),
     before: @before.map(bound => bound.record()),
+    order: @order,
     limit: @limit.map(count => u64(count)),
   }
 }
@@ -153,6 +166,7 @@ fn Model.find(self, query: Query) -> List<Record> {
 
   if query.after is some(bound) { found.retain(record => record > bound) }
   if query.before is some(bound) { found.retain(record => record < bound) }
+  if query.order is :falling { found.reverse() }
   if query.limit is some(count) { found.truncate(Int(count)) }
   found
 }
@@ -162,5 +176,34 @@ test "any search agrees with plain sets" (starts: [Place; 4], steps: Steps, draf
   model = build(starts, steps)
   for draft in drafts {
     expect find("index", draft.query()) == model.find(draft.query())
+  }
+}
+
+// Asks for each page as a user would, until one is empty.
+fn joined_pages(whole: Query, limit: u64) -> List<Record> {
+  var query = Query { ..whole, limit }, joined = List<Record>()
+  loop {
+    page = find("index", query)
+    expect u64(page.size) <= limit
+    last = page.last() else return joined
+    joined.append(page)
+    if query.order is :rising { query.after = last } else { query.before = last }
+  }
+}
+
+type PageCount = Int where 1 <= it <= 12
+
+test "the pages of any search join up into its whole answer" (
+  starts: [Place; 4],
+  steps: Steps,
+  draft: Draft,
+  page_count: PageCount,
+) {
+  set_time_limit(120s)
+  model = build(starts, steps)
+  for order in Order.all {
+    query = Query { ..draft.query(), order, limit: none }
+    whole = model.find(query)
+    expect joined_pages(query, limit: u64(max(whole.size / page_count, 1))) == whole
   }
 }

@@ -197,8 +197,19 @@ test "bounds leave out their own records, and a limit counts what's left" with s
       "--after 3 --before 3",
       "--after 9 --before 2",
     ] {
-      expect found_by("cat {options}") == ""
+      expect found_by("cat {options}") == "" and found_by("cat {options} --reverse") == ""
     }
+  })
+}
+
+test "a reversed search falls from its upper bound, and its limit keeps the highest"
+    with scenarios {
+  with_photos(() => {
+    expect output_of("find --reverse --limit 4 --not hidden cat --or dog --or unused --before 12")
+      == "10\n9\n7\n6\n"
+    expect output_of("find --and -raw --or --or --not cat --reverse") == "8\n6\n1\n"
+    expect found_by("cat --reverse 2025 --or 2026") == "18446744073709551615 10 9 5 3 2 0"
+    expect found_by("cat --reverse --after 2 --before 10") == "9 5 3"
   })
 }
 
@@ -242,7 +253,7 @@ test "a bad or missing N is refused, as is an option that's given twice or split
       expect_refused("cat {option} --not dog")
     }
 
-    for option in ["--after 1", "--before 1", "--limit 1"] {
+    for option in ["--after 1", "--before 1", "--reverse", "--limit 1"] {
       expect run_command("idx find {option} cat {option}")
         == failure(2, "only --and, --or and --not can be given more than once")
       expect run_command("idx find cat {option} --or dog") == failure(2, misplaced_or)

@@ -1,6 +1,7 @@
 // What a search asks for, and how that's written on the command line.
 import cli { AnyText }
 import ./input { Problem, tag_of }
+import ./orders { Order }
 import ./records { Record, Span, no_numbers }
 import ./tags { Tag }
 
@@ -11,6 +12,7 @@ pub type Term =
   | without(AnyText)      // leave out the records that have this tag
   | after(Text)           // keep only the records above N
   | before(Text)          // keep only the records below N
+  | reverse               // print in falling order
   | limit(Text)           // stop at N records
 
 pub Term is cli.Cli {
@@ -20,6 +22,7 @@ pub Term is cli.Cli {
   without as "--not TAG",
   after as "--after N",
   before as "--before N",
+  reverse as "--reverse",
   limit as "--limit N"
 }
 
@@ -28,6 +31,7 @@ pub data Query {
   excluded: List<Tag> = [],
   after: Record? = none,
   before: Record? = none,
+  order: Order = :rising,
   limit: u64? = none,
 }
 
@@ -55,6 +59,10 @@ pub fn parse(terms: [Term]) -> Query {
       :without(word) => query.excluded.push(tag_of(word.text()))
       :after(word) => set_number(edit query.after, word)
       :before(word) => set_number(edit query.before, word)
+      :reverse => {
+        if query.order is :falling { fail Problem.repeated_option }
+        query.order = :falling
+      }
       :limit(word) => set_number(edit query.limit, word)
     }
 

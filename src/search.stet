@@ -1,7 +1,8 @@
 // Works through a search a stretch at a time. The group with the fewest records leads, and the
-// others are only asked about its records.
+// others are only asked about its records. Until the end, those are images in the search's order.
 import ./cursors { Cursor, Group }
 import ./directory { Entry }
+import ./orders { Order }
 import ./pager { Pager }
 import ./pending { Pending }
 import ./queries { Query }
@@ -16,15 +17,16 @@ type Search { lead: Group, filters: List<Filter>, limit: u64, found: List<Record
 // Near its limit, a search still tries this many candidates at once, in case few of them match.
 const min_batch_size = 32
 
-// Returns the matches in rising order. The entries have to be those of the query's tags, in order.
+// Returns the matches in the query's order. The entries have to be those of its tags, in order.
 pub fn run(file: Pager, waiting: Pending, entries: [Entry], query: Query) -> List<Record> {
-  var search = plan(waiting, entries, query), rest = query.span()
+  var search = plan(waiting, entries, query), rest = query.order.image_of_span(query.span())
   while rest.low <= rest.high and search.room() > 0 {
     end = min(search.lead.move_to(file, rest.low).high, rest.high)
     search.add_matches(file, search.lead.records_in(Span { low: rest.low, high: end }))
     rest.low = end.checked_add(1) else break
   }
 
+  for edit image in search.found { image = query.order.image(image) }
   search.found
 }
 
@@ -34,21 +36,24 @@ fn Search.room(self) -> u64 { @limit - u64(@found.size) }
 fn plan(waiting: Pending, entries: [Entry], query: Query) -> Search {
   var filters = Set.of(query.groups)
     .keys()
-    .map(group => Filter { group: group_of(waiting, entries, group), is_wanted: true })
+    .map(group => Filter { group: group_of(waiting, entries, group, query.order), is_wanted: true })
 
   filters.sort_by(filter => filter.group.stored_count())
   lead = filters.remove(0).group
   if not query.excluded.is_empty() {
-    filters.push(Filter { group: group_of(waiting, entries, query.excluded), is_wanted: false })
+    filters.push(Filter {
+      group: group_of(waiting, entries, query.excluded, query.order),
+      is_wanted: false,
+    })
   }
 
   Search { lead, filters, limit: query.limit else u64.max_value() }
 }
 
-fn group_of(waiting: Pending, entries: [Entry], wanted: [Tag]) -> Group {
+fn group_of(waiting: Pending, entries: [Entry], wanted: [Tag], order: Order) -> Group {
   Group(
     in_order(wanted)
-      .map(tag => Cursor(directory.entry_in(entries, tag).list, waiting.delta_of(tag)))
+      .map(tag => Cursor(directory.entry_in(entries, tag).list, waiting.delta_of(tag), order))
   )
 }
 
