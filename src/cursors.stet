@@ -28,6 +28,17 @@ fn Cursor.move_to(edit self, file: Pager, start: Record) {
   }
 }
 
+// Returns a number such that the tag has no record from `start` to just below it. It reads nothing,
+// so that may be `start` itself.
+fn Cursor.end_of_gap(self, start: Record) -> Record {
+  if not @leaf.span.has(start) { return start }
+  ahead = Span { low: start, high: @leaf.span.high }
+  min(
+    within(@leaf.records, ahead).first() else ahead.high,
+    within(@delta.added, ahead).first() else ahead.high,
+  )
+}
+
 // The records that have any of some tags.
 pub type Group { cursors: List<Cursor> }
 
@@ -45,6 +56,12 @@ pub fn Group.move_to(edit self, file: Pager, start: Record) -> Span {
   }
 
   Span { low: start, high }
+}
+
+pub fn Group.end_of_gap(self, start: Record) -> Record {
+  var end = Record.max_value()
+  for cursor in @cursors { end = min(end, cursor.end_of_gap(start)) }
+  end
 }
 
 // The span has to be within the one that `move_to` returned.

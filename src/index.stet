@@ -4,9 +4,8 @@ import ./directory { Entry }
 import ./pager { Pager }
 import ./pending { Pending }
 import ./queries { Query }
-import ./records { Record }
 import ./report { TagReport }
-import ./search
+import ./search { Answer }
 import ./tags { Tag, in_order }
 
 // Makes all of the changes, or none. They wait in the pending area, unless they would overfill it.
@@ -53,8 +52,8 @@ fn put_in_place(edit file: Pager, waiting: Pending) {
   pending.clear(edit file)
 }
 
-// Returns the records that match, in the query's order.
-pub fn find(folder: Path, query: Query) -> List<Record> {
+// Returns the records that match, in the query's order, or just their count.
+pub fn find(folder: Path, query: Query) -> Answer {
   file = pager.open(folder, :search)
   waiting = pending.load(file)
   search.run(file, waiting, directory.look_up(file, in_order(query.tags())), query)

@@ -1,5 +1,6 @@
 import system { FakeDisk }
 import ./orders { Order }
+import ./records { Record }
 
 with Fs, Disk, FileInfo, FileControl = FakeDisk.new()
 
@@ -12,7 +13,7 @@ fn reads_of(query: Query, expected: [Record]) -> Int {
   start = Disk.read_at.calls.size
   _ = find("index", Query { groups: [["inline"]] })
   middle = Disk.read_at.calls.size
-  expect find("index", query) == expected.list()
+  expect find("index", query).records == expected.list()
   (Disk.read_at.calls.size - middle) - (middle - start)
 }
 
@@ -70,6 +71,19 @@ test "a rare tag only reads the leaves that could match of a long group or a lon
   make_long_tags()
   expect reads_of(Query { groups: [["long", "twin"], ["inline"]] }, [7, 9, 39_000]) == 6
   expect reads_of(Query { groups: [["inline"]], excluded: ["long"] }, [50_000]) == 3
+}
+
+test "the lead skips what's in another group's gap, up to a record that's only pending" {
+  make_long_tags()
+
+  // This is longer than "long", and only has its last ten records.
+  add("later", List.filled_by(50_000, i => Record(39_990 + i)))
+  both = Query { groups: [["long"], ["later"]], limit: 2 }
+  expect reads_of(both, [39_990, 39_991]) == 5
+
+  add("later", [21_000])
+  expect reads_of(both, [21_000, 39_990]) == 6
+  expect reads_of(Query { ..both, order: :falling, before: 39_991 }, [39_990, 21_000]) == 5
 }
 
 // A run is inline, packed, or a tree whose leaves are dense or sparse.
@@ -175,7 +189,11 @@ test "any search agrees with plain sets" (starts: [Place; 4], steps: Steps, draf
   set_time_limit(120s)
   model = build(starts, steps)
   for draft in drafts {
-    expect find("index", draft.query()) == model.find(draft.query())
+    query = draft.query()
+    records = model.find(query)
+    count = u64(records.size)
+    expect find("index", query) == Answer { count, records }
+    expect find("index", Query { ..query, only_counts: true }) == Answer { count, records: [] }
   }
 }
 
@@ -183,7 +201,7 @@ test "any search agrees with plain sets" (starts: [Place; 4], steps: Steps, draf
 fn joined_pages(whole: Query, limit: u64) -> List<Record> {
   var query = Query { ..whole, limit }, joined = List<Record>()
   loop {
-    page = find("index", query)
+    page = find("index", query).records
     expect u64(page.size) <= limit
     last = page.last() else return joined
     joined.append(page)
@@ -205,5 +223,6 @@ test "the pages of any search join up into its whole answer" (
     query = Query { ..draft.query(), order, limit: none }
     whole = model.find(query)
     expect joined_pages(query, limit: u64(max(whole.size / page_count, 1))) == whole
+    expect find("index", Query { ..query, only_counts: true }).count == u64(whole.size)
   }
 }

@@ -81,7 +81,15 @@ fn run(folder: Path, command: Command) {
       each_input_line(line => batch.add_line(line))
       index.change(folder, batch.into_deltas())
     }
-    :find(terms) => print_records(index.find(folder, queries.parse(terms)))
+    :find(terms) => {
+      query = queries.parse(terms)
+      answer = index.find(folder, query)
+      if query.only_counts {
+        io.with_stdout(add => add("{answer.count}\n"))
+      } else {
+        print_records(answer.records)
+      }
+    }
     :show(words) => {
       reports = index.show(folder, words.map(tag_of))
       io.with_stdout(add => for report in reports { add(report.line()) })

@@ -213,6 +213,17 @@ test "a reversed search falls from its upper bound, and its limit keeps the high
   })
 }
 
+test "a count is the number of records that the same search would have printed" with scenarios {
+  with_photos(() => {
+    bounds = "--after 2 --before 18446744073709551615"
+    expect output_of("find cat --or dog --or cat --count {bounds} --limit 100") == "7\n"
+    expect found_by("--count cat") == "7" and found_by("cat --count --reverse --limit 3") == "3"
+    for search in ["unused", "cat --limit 0", "cat --before 0", "cat --not cat"] {
+      expect output_of("find {search} --count") == "0\n"
+    }
+  })
+}
+
 const misplaced_or = "--or has to come directly after a tag of its group"
 
 fn expect_refused(search: Str) {
@@ -253,7 +264,7 @@ test "a bad or missing N is refused, as is an option that's given twice or split
       expect_refused("cat {option} --not dog")
     }
 
-    for option in ["--after 1", "--before 1", "--reverse", "--limit 1"] {
+    for option in ["--after 1", "--before 1", "--reverse", "--limit 1", "--count"] {
       expect run_command("idx find {option} cat {option}")
         == failure(2, "only --and, --or and --not can be given more than once")
       expect run_command("idx find cat {option} --or dog") == failure(2, misplaced_or)
@@ -434,6 +445,23 @@ test "an older copy of a list's page is reported, though its count is the same" 
   })
 }
 
+test "a search that meets damage prints none of what it had found" with scenarios {
+  with_index(() => {
+    change("add long -", lines(1, 12_000))
+    change("add ends 1 6000 12000")
+
+    // This is the second of the long list's three leaves.
+    var flipped = pages_file()
+    flipped[3 * 4096 + 9] ^= 4
+    write_file("idx/pages", flipped)
+    for search in ["long", "long --reverse", "long --count", "ends --or long", "ends --not long"] {
+      expect run_command("idx find {search}") == failure(3, "the index is damaged at page 3")
+    }
+
+    expect found_by("long --limit 2") == "1 2" and found_by("long --after 11999") == "12000"
+  })
+}
+
 test "a page from another index is reported, though both had as many changes" with scenarios {
   with_index(() => {
     change("add a -", lines(1, 100))
@@ -596,7 +624,13 @@ test "a file in the first layout can still be searched and changed" with scenari
   })
 }
 
-const searches: List<Text> = ["idx find grows shrinks", "idx find fills", "idx find large"]
+const searches: List<Text> = [
+  "idx find grows shrinks",
+  "idx find fills",
+  "idx find large",
+  "idx find grows --or fills large --not shrinks --before 4050 --reverse --limit 4030",
+  "idx find large --not fills --not shrinks --count",
+]
 
 test "an older copy of any page is reported, and never gives a wrong answer" with scenarios {
   with_busy_index(() => {
@@ -842,6 +876,19 @@ test "a batch that splits the tree of tags can run beside another command" with 
     check_concurrent("idx batch", other, reads: ["idx show"], first_input: batch)
   } else {
     check_concurrent(other, "idx batch", reads: ["idx show"], second_input: batch)
+  })
+}
+
+test "a search sees a record that's moving between tags as of one moment" with scenarios {
+  set_time_limit(120s)
+  search = each("here --or there", "here there --count")
+
+  // The longer batch drains too.
+  batch = "-7 here\n+7 there\n" + each("", wide_batch("+", 1, 5))
+  with_index(() => {
+    change("add here 7")
+    change("drain")
+    check_concurrent("idx batch", "idx find {search}", first_input: batch)
   })
 }
 

@@ -14,6 +14,7 @@ pub type Term =
   | before(Text)          // keep only the records below N
   | reverse               // print in falling order
   | limit(Text)           // stop at N records
+  | count                 // print how many records there are, and not the records
 
 pub Term is cli.Cli {
   plain as "TAG",
@@ -23,7 +24,8 @@ pub Term is cli.Cli {
   after as "--after N",
   before as "--before N",
   reverse as "--reverse",
-  limit as "--limit N"
+  limit as "--limit N",
+  count as "--count"
 }
 
 pub data Query {
@@ -33,6 +35,7 @@ pub data Query {
   before: Record? = none,
   order: Order = :rising,
   limit: u64? = none,
+  only_counts: Bool = false,
 }
 
 pub fn Query.tags(self) -> List<Tag> { @groups.flatten() + @excluded }
@@ -64,6 +67,10 @@ pub fn parse(terms: [Term]) -> Query {
         query.order = :falling
       }
       :limit(word) => set_number(edit query.limit, word)
+      :count => {
+        if query.only_counts { fail Problem.repeated_option }
+        query.only_counts = true
+      }
     }
 
     is_in_group = term is :plain(_) | :group(_) | :alternative(_)

@@ -12,26 +12,45 @@ import ./tags { Tag, in_order }
 // A match has to be in the group, or else has not to be.
 data Filter { group: Group, is_wanted: Bool }
 
-type Search { lead: Group, filters: List<Filter>, limit: u64, found: List<Record> = [] }
+// A search that only counts keeps no records.
+pub data Answer { count: u64 = 0, records: List<Record> = [] }
+
+type Search {
+  lead: Group,
+  filters: List<Filter>,
+  limit: u64,
+  only_counts: Bool,
+  found: Answer = Answer {},
+}
 
 // Near its limit, a search still tries this many candidates at once, in case few of them match.
 const min_batch_size = 32
 
 // Returns the matches in the query's order. The entries have to be those of its tags, in order.
-pub fn run(file: Pager, waiting: Pending, entries: [Entry], query: Query) -> List<Record> {
+pub fn run(file: Pager, waiting: Pending, entries: [Entry], query: Query) -> Answer {
   var search = plan(waiting, entries, query), rest = query.order.image_of_span(query.span())
   while rest.low <= rest.high and search.room() > 0 {
     end = min(search.lead.move_to(file, rest.low).high, rest.high)
     search.add_matches(file, search.lead.records_in(Span { low: rest.low, high: end }))
-    rest.low = end.checked_add(1) else break
+    rest.low = search.skip_gaps(end.checked_add(1) else break)
   }
 
-  for edit image in search.found { image = query.order.image(image) }
+  for edit image in search.found.records { image = query.order.image(image) }
   search.found
 }
 
 // Returns how many more matches are wanted.
-fn Search.room(self) -> u64 { @limit - u64(@found.size) }
+fn Search.room(self) -> u64 { @limit - @found.count }
+
+// Returns where the lead should go on from. Nothing can match where a wanted group has no records.
+fn Search.skip_gaps(self, start: Record) -> Record {
+  var next = start
+  for filter in @filters {
+    if filter.is_wanted { next = filter.group.end_of_gap(next) }
+  }
+
+  next
+}
 
 fn plan(waiting: Pending, entries: [Entry], query: Query) -> Search {
   var filters = Set.of(query.groups)
@@ -47,7 +66,7 @@ fn plan(waiting: Pending, entries: [Entry], query: Query) -> Search {
     })
   }
 
-  Search { lead, filters, limit: query.limit else u64.max_value() }
+  Search { lead, filters, limit: query.limit else u64.max_value(), only_counts: query.only_counts }
 }
 
 fn group_of(waiting: Pending, entries: [Entry], wanted: [Tag], order: Order) -> Group {
@@ -63,7 +82,9 @@ fn Search.add_matches(edit self, file: Pager, candidates: [Record]) {
   while done < candidates.size and @room() > 0 {
     batch = first_of(candidates[done..], max(@room(), min_batch_size))
     matches = @narrow(file, batch)
-    @found.extend(first_of(matches, @room()))
+    wanted = first_of(matches, @room())
+    @found.count += u64(wanted.size)
+    if not @only_counts { @found.records.extend(wanted) }
     done += batch.size
   }
 }
