@@ -10,12 +10,14 @@ import ./records { Record, Span, difference, intersection, no_numbers, union, wi
 // One tag's records, with its pending changes counted.
 pub type Cursor { reader: Reader, order: Order, delta: Delta, leaf: Leaf }
 
+const no_leaf = Leaf { span: no_numbers, records: [] }
+
 pub fn Cursor.new(take list: Stored, delta: Delta, order: Order) -> Cursor {
   Cursor {
     reader: Reader(list),
     order,
     delta: Delta.new(order.image_of_list(delta.added), order.image_of_list(delta.removed)),
-    leaf: Leaf { span: no_numbers, records: [] },
+    leaf: no_leaf,
   }
 }
 
@@ -56,6 +58,10 @@ pub fn Group.move_to(edit self, file: Pager, start: Record) -> Span {
   }
 
   Span { low: start, high }
+}
+
+pub fn Group.drop_leaves(edit self) {
+  for edit cursor in @cursors { cursor.leaf = no_leaf }
 }
 
 pub fn Group.end_of_gap(self, start: Record) -> Record {

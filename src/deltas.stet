@@ -73,11 +73,19 @@ pub fn Delta.apply(self, stored: [Record]) -> List<Record> {
   union(difference(stored, @removed), @added)
 }
 
-// Does what `apply` does, for just the records in the span.
+// Does what `apply` does, for just the records in the span. A search does this to each leaf, which
+// has few changes if any, so the records between those are copied in bulk.
 pub fn Delta.apply_within(self, span: Span, stored: [Record]) -> List<Record> {
-  (added, removed) = (within(@added, span), within(@removed, span))
-  if added.is_empty() and removed.is_empty() { return copy within(stored, span) }
-  union(difference(within(stored, span), removed), added)
+  var out = List<Record>(), rest = within(stored, span)
+  for changed in union(within(@added, span), within(@removed, span)) {
+    below = rest.partition_point(record => record < changed)
+    out.extend(rest[..below])
+    rest = rest[if rest.get(below) == changed { below + 1 } else { below }..]
+    if not within(@added, Span { low: changed, high: changed }).is_empty() { out.push(changed) }
+  }
+
+  out.extend(rest)
+  out
 }
 
 // Returns one delta that does what this one and then `later` do.

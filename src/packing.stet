@@ -53,6 +53,7 @@ pub fn unpack(bytes: [u8]) -> List<Record>? {
   }
 
   var list = List<Record>(), previous: Record = 0, at = 0
+  list.reserve(bytes.count(byte => byte < 0x80))  // Each gap ends with such a byte.
   while at < bytes.size {
     invariant 0 <= at <= bytes.size and previous == (list.last() else 0)
 

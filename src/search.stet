@@ -31,7 +31,11 @@ pub fn run(file: Pager, waiting: Pending, entries: [Entry], query: Query) -> Ans
   var search = plan(waiting, entries, query), rest = query.order.image_of_span(query.span())
   while rest.low <= rest.high and search.room() > 0 {
     end = min(search.lead.move_to(file, rest.low).high, rest.high)
-    search.add_matches(file, search.lead.records_in(Span { low: rest.low, high: end }))
+    search.add_matches(
+      file,
+      search.lead.records_in(Span { low: rest.low, high: end }),
+      is_last: end == rest.high,
+    )
     rest.low = search.skip_gaps(end.checked_add(1) else break)
   }
 
@@ -77,26 +81,29 @@ fn group_of(waiting: Pending, entries: [Entry], wanted: [Tag], order: Order) -> 
 }
 
 // Each candidate may cost a leaf of every other list, so it tries few more than it has room for.
-fn Search.add_matches(edit self, file: Pager, candidates: [Record]) {
+fn Search.add_matches(edit self, file: Pager, candidates: [Record], is_last: Bool) {
   var done = 0
   while done < candidates.size and @room() > 0 {
     batch = first_of(candidates[done..], max(@room(), min_batch_size))
-    matches = @narrow(file, batch)
+    done += batch.size
+    matches = @narrow(file, batch, is_last: is_last and done == candidates.size)
     wanted = first_of(matches, @room())
     @found.count += u64(wanted.size)
     if not @only_counts { @found.records.extend(wanted) }
-    done += batch.size
   }
 }
 
 fn first_of(list: [Record], count: u64) -> [Record] { list[..Int(min(count, u64(list.size)))] }
 
 // Returns the candidates that pass every filter.
-fn Search.narrow(edit self, file: Pager, candidates: [Record]) -> List<Record> {
+fn Search.narrow(edit self, file: Pager, candidates: [Record], is_last: Bool) -> List<Record> {
   var kept = copy candidates
   for edit filter in @filters {
     if kept.is_empty() { break }
     kept = filter.group.select(file, kept, in_group: filter.is_wanted)
+
+    // A search of many tags is quicker if the next group can use this one's memory.
+    if is_last { filter.group.drop_leaves() }
   }
 
   kept
