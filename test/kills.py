@@ -33,8 +33,12 @@ def kill_drain(waits_for_journal):
 
 
 def keep_searching(expected, stop):
+    all_lines = expected.splitlines(keepends=True)
+    last_page = "".join(reversed(all_lines[-50:]))
     while not stop.is_set():
         assert run("find", "large") == expected, "a search differed during a drain"
+        assert run("find", "large", "--reverse", "--limit", "50") == last_page, "a page differed"
+        assert run("find", "large", "--count") == f"{len(all_lines)}\n", "a count differed"
 
 
 random.seed(1)

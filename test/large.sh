@@ -8,7 +8,7 @@ expect() {
   [ "$1" = "$2" ] || { echo "expected '$2', but got '$1'"; exit 1; }
 }
 
-# Usage: expect_sequence "TAG..." FIRST STEP LAST
+# Usage: expect_sequence "SEARCH" FIRST STEP LAST
 expect_sequence() {
   tagindex find $1 > found
   seq "$2" "$3" "$4" | cmp - found
@@ -22,10 +22,25 @@ expect "$(tagindex show all)" "all: tree, 3000000 records, 740 pages, 3 levels"
 expect_sequence all 1 1 3000000
 expect_sequence "thirds all" 3 3 3000000
 expect_sequence "all few thirds" 3 1499997 1500000
+expect_sequence "thirds --not all --reverse" 9000000 -3 3000003
+expect_sequence "all --or thirds --after 2999997 --before 3000001" 2999998 1 3000000
+expect_sequence "all thirds --reverse --limit 50" 3000000 -3 2999853
+expect_sequence "all --or few thirds --not few --after 1499997 --limit 50" 1500003 3 1500150
+expect "$(tagindex find all --or thirds --not few --count)" 4999997
+
+# The pages of a search join up into its whole answer.
+tagindex find all --not thirds --limit 700000 > page
+while [ -s page ]; do
+  cat page
+  tagindex find all --not thirds --limit 700000 --after "$(tail -n 1 page)" > next
+  mv next page
+done > joined
+seq 3000000 | awk '$1 % 3' | cmp - joined
 
 seq 400000 | awk '{ print "+" $1, "tag" $1 % 200000 }' | tagindex batch
 expect "$(tagindex show | grep -c '^tag.*: inline, 2 records$')" 200000
 expect_sequence "tag77 all" 77 200000 400000
+expect "$(tagindex find all $(seq -f '--not tag%g' 5000) --count)" 2990000
 
 # The tree shrinks through every form, and another tag then uses its pages.
 seq 1 2 3000000 | tagindex remove all -

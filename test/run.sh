@@ -14,6 +14,8 @@ expect "$("$PROGRAM" idx find red odd | paste -s -d " ")" "3 7"
 # The search prints more than a pipe holds, into a change to the same index.
 "$PROGRAM" idx find odd | "$PROGRAM" idx add copy -
 expect "$("$PROGRAM" idx find copy | cksum)" "$(seq 1 2 99999 | cksum)"
+"$PROGRAM" idx find copy --not red --reverse | "$PROGRAM" idx remove copy -
+expect "$("$PROGRAM" idx find copy | paste -s -d " ")" "3 7"
 
 code=0
 "$PROGRAM" idx add "$(printf '\377')" 1 2> /dev/null || code=$?
@@ -25,7 +27,7 @@ expect "$code: $("$PROGRAM" idx find cut)" "2: "
 
 # Output that a full disk loses is a failure of the disk.
 if [ -c /dev/full ]; then
-  for command in "find red" show check; do
+  for command in "find red" "find red --count" show check; do
     code=0
     "$PROGRAM" idx $command > /dev/full 2> /dev/null || code=$?
     expect "$command: $code" "$command: 1"
