@@ -57,7 +57,7 @@ type Command =
   | add(tag: Text, records: Words)  // tag some records; - reads them from standard input
   | remove(tag: Text, records: Words)  // take a tag off some records, given as for add
   | batch  // make all the changes on standard input: +RECORD TAG or -RECORD TAG
-  | find(terms: List<Term>)  // list the records that have a tag of every group
+  | find(terms: List<Term>)  // list the records that have a tag of every group (find --help)
   | show(tags: List<Text>)  // say how these tags are stored, or else all of them
   | drain  // move the pending changes into place
   | check  // read the whole index, and report any damage
@@ -155,8 +155,21 @@ fn print_records(records: [Record]) {
   })
 }
 
+// The options of `find` are read as one list, to keep their order. So the library's help would say
+// that each of them can be repeated.
+fn print_help(lines: [LogLine]) {
+  for line in lines {
+    Console.print(line.unquoted().trim_suffix(" (can be repeated)"))
+  }
+}
+
 fn main() -> u8 {
-  options = cli.read<Options>("tagindex") catch e { return cli.report(e) }
+  options = cli.read<Options>("tagindex", prints_help: false) catch e {
+    if e.reason is not :help { return cli.report(e) }
+    print_help(e.help)
+    return 0
+  }
+
   run(options.index.path(), options.command) catch failure {
     return match failure {
       io.Error(e) => io.report(1, "tagindex: {e}")

@@ -224,6 +224,20 @@ test "a count is the number of records that the same search would have printed" 
   })
 }
 
+test "the help for find has every option, and doesn't say that --limit can be repeated"
+    with scenarios {
+  with_index(() => {
+    help = output_of("find --help")
+    for option in [
+      "and TAG", "or TAG", "not TAG", "after N", "before N", "reverse", "limit N", "count",
+    ] {
+      expect help.contains("\n  --{option} ")
+    }
+
+    expect not help.contains("repeated") and output_of("--help").contains("find --help")
+  })
+}
+
 const misplaced_or = "--or has to come directly after a tag of its group"
 
 fn expect_refused(search: Str) {

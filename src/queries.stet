@@ -6,15 +6,15 @@ import ./records { Record, Span, no_numbers }
 import ./tags { Tag }
 
 pub type Term =
-  | plain(Text)           // start a group
-  | group(AnyText)        // start a group, with a tag that may begin with a dash
-  | alternative(AnyText)  // add a tag to the group that's directly before this
+  | plain(Text)           // start a group, as in: cat --or dog 2025 --not hidden
+  | group(AnyText)        // the same, for a tag that may start with a dash
+  | alternative(AnyText)  // add to a group, directly after one of its tags
   | without(AnyText)      // leave out the records that have this tag
-  | after(Text)           // keep only the records above N
-  | before(Text)          // keep only the records below N
+  | after(Text)           // keep only records above N, such as the last of a page
+  | before(Text)          // keep only records below N, such as the last of a reversed page
   | reverse               // print in falling order
-  | limit(Text)           // stop at N records
-  | count                 // print how many records there are, and not the records
+  | limit(Text)           // print only the first N records, as a page
+  | count                 // print only how many records would have been printed
 
 pub Term is cli.Cli {
   plain as "TAG",
