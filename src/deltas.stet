@@ -76,8 +76,28 @@ pub fn Delta.apply(self, stored: [Record]) -> List<Record> {
 // Does what `apply` does, for just the records in the span. A search does this to each leaf, which
 // has few changes if any, so the records between those are copied in bulk.
 pub fn Delta.apply_within(self, span: Span, stored: [Record]) -> List<Record> {
+  claim if rises(stored) { rises(result) }
+  claim if rises(stored) {
+    every record: Record {
+      result.has(record) == (span.has(record) and @leaves_tagged(record, stored.has(record)))
+    }
+  }
+
   var out = List<Record>(), rest = within(stored, span)
-  for changed in union(within(@added, span), within(@removed, span)) {
+  changes = union(within(@added, span), within(@removed, span))
+  for done, changed in changes {
+    // The records up to the last change that was made are settled, and `rest` has the others.
+    invariant if rises(stored) {
+      rises(out) and rises(rest) and every record: Record {
+        if done > 0 and record <= changes[done - 1] {
+          not rest.has(record)
+            and out.has(record) == (span.has(record) and @leaves_tagged(record, stored.has(record)))
+        } else {
+          not out.has(record) and rest.has(record) == (span.has(record) and stored.has(record))
+        }
+      }
+    }
+
     below = rest.partition_point(record => record < changed)
     out.extend(rest[..below])
     rest = rest[if rest.get(below) == changed { below + 1 } else { below }..]

@@ -58,7 +58,7 @@ pub fn look_up(file: Pager, wanted: [Tag]) -> List<Entry> {
   found
 }
 
-pub fn entry_in(leaf: [Entry], tag: Tag) -> Entry {
+fn entry_in(leaf: [Entry], tag: Tag) -> Entry {
   claim result.tag == tag and (leaf.has(result) or result.list == :inline([]))
   claim if is_in_order(leaf) {
     every entry in leaf {

@@ -54,6 +54,21 @@ fn put_in_place(edit file: Pager, waiting: Pending) {
 
 // Returns the records that match, in the query's order, or just their count.
 pub fn find(folder: Path, query: Query) -> Answer {
+  // The answer is that of `search.run`, for the pending area and the entries of just these tags.
+  claim if succeeds {
+    any search.run(_, waiting, entries, searched) returned found {
+      identical(found, result)
+        and searched == query
+        and any pending.load(_) returned loaded { identical(loaded, waiting) }
+        and any directory.look_up(_, asked) returned looked_up {
+          looked_up == entries and every tag: Tag { asked.has(tag) == query.names(tag) }
+        }
+    }
+  }
+
+  // It's all read under one lock.
+  claim pager.open.calls.size <= 1
+
   file = pager.open(folder, :search)
   waiting = pending.load(file)
   search.run(file, waiting, directory.look_up(file, in_order(query.tags())), query)

@@ -191,9 +191,9 @@ test "any search agrees with plain sets" (starts: [Place; 4], steps: Steps, draf
   for draft in drafts {
     query = draft.query()
     records = model.find(query)
-    count = u64(records.size)
-    expect find("index", query) == Answer { count, records }
-    expect find("index", Query { ..query, only_counts: true }) == Answer { count, records: [] }
+    (listed, counted) = (find("index", query), find("index", Query { ..query, only_counts: true }))
+    expect listed.records == records and listed.count == u64(records.size)
+    expect counted.records.is_empty() and counted.count == u64(records.size)
   }
 }
 

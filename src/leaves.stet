@@ -27,6 +27,8 @@ pub fn Reader.new(take list: Stored) -> Reader { Reader { list } }
 
 // Returns the leaf whose span has the record.
 pub fn Reader.leaf_at(edit self, file: Pager, record: Record) -> Leaf {
+  claim if succeeds { result.span.has(record) }
+
   :tree(count, root) = @list
     else return Leaf { span: all_numbers, records: @list.read_all(file).items }
 
@@ -43,8 +45,12 @@ pub fn Reader.leaf_at(edit self, file: Pager, record: Record) -> Leaf {
 
 // Makes the path lead to the leaf whose span has the record, and returns that leaf's place.
 fn descend(file: Pager, root: Root, edit path: List<Branch>, record: Record) -> Node {
+  claim if succeeds { result.span.has(record) }
+
   path.retain(branch => branch.span.has(record))
   loop {
+    invariant every branch in path { branch.span.has(record) }
+
     node = if path.last() is some(parent) {
       parent.child_at(record)
     } else {
@@ -76,6 +82,8 @@ fn Node.check_keys(self, keys: [Record]) {
 }
 
 fn Branch.child_at(self, record: Record) -> Node {
+  claim if @span.has(record) { result.span.has(record) }
+
   at = @firsts[1..].partition_point(first => first <= record)
   span = Span {
     low: if at == 0 { @span.low } else { @firsts[at] },

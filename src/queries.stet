@@ -38,10 +38,40 @@ pub data Query {
   only_counts: Bool = false,
 }
 
-pub fn Query.tags(self) -> List<Tag> { @groups.flatten() + @excluded }
+pub spec fn Query.names(self, tag: Tag) -> Bool {
+  @excluded.has(tag) or any group in @groups { group.has(tag) }
+}
+
+pub spec fn Query.accepts(self, its_tags: [Tag]) -> Bool {
+  (every group in @groups {
+    any tag in group { its_tags.has(tag) }
+  }) and every tag in @excluded { not its_tags.has(tag) }
+}
+
+pub spec fn Query.is_in_bounds(self, record: Record) -> Bool {
+  (if @after is some(bound) { record > bound }) and if @before is some(bound) { record < bound }
+}
+
+// Whether the list could be the answer, as far as one record with these tags can tell. A match is
+// only left out if the list is full of records that come before it.
+pub spec fn Query.is_answered_by(self, list: [Record], record: Record, its_tags: [Tag]) -> Bool {
+  limit = @limit else u64.max_value()
+  is_cut_off = list.size == limit and every listed in list { @order.precedes(listed, record) }
+  @order.sorts(list)
+    and list.size <= limit
+    and list.has(record) == (@accepts(its_tags) and @is_in_bounds(record) and not is_cut_off)
+}
+
+pub fn Query.tags(self) -> List<Tag> {
+  claim every tag: Tag { result.has(tag) == @names(tag) }
+
+  @groups.flatten() + @excluded
+}
 
 // Returns the numbers that are between the bounds.
 pub fn Query.span(self) -> Span {
+  claim every record: Record { result.has(record) == @is_in_bounds(record) }
+
   if @after == Record.max_value() or @before == 0 { return no_numbers }
   Span {
     low: if @after is some(bound) { bound + 1 } else { 0 },

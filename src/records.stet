@@ -23,6 +23,13 @@ pub fn Span.has(self, record: Record) -> Bool { @low <= record <= @high }
 
 // Returns the records that are in the span.
 pub fn within(records: [Record], span: Span) -> [Record] {
+  claim if rises(records) { rises(result) }
+  claim if rises(records) {
+    every record: Record {
+      result.has(record) == (records.has(record) and span.has(record))
+    }
+  }
+
   rest = records[records.partition_point(record => record < span.low)..]
   rest[..rest.partition_point(record => record <= span.high)]
 }
