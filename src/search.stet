@@ -32,6 +32,7 @@ type Search {
   limit: u64,
   only_counts: Bool,
   found: Answer = Answer {},
+  tried_count: u64 = 0,  // This is how many of the lead's records it has put to the filters.
 }
 
 // The subject has just those tags whose lists hold it, once the pending changes are counted.
@@ -41,9 +42,6 @@ pub spec fn tags_agree(subject: Subject, waiting: Pending, entries: [Entry]) -> 
       == waiting.leaves_tagged(entry.tag, subject.record, subject.holders.has(entry.list))
   }
 }
-
-// Near its limit, a search still tries this many candidates at once, in case few of them match.
-const min_batch_size = 32
 
 // Returns the matches in the query's order. Each of its tags has to have an entry.
 pub fn run(file: Pager, waiting: Pending, entries: [Entry], query: Query) -> Answer {
@@ -116,6 +114,10 @@ fn Search.scan(edit self, file: Pager, span: Span) {
 
 // Returns how many more matches are wanted.
 fn Search.room(self) -> u64 { @limit - @found.count }
+
+// A candidate may cost a leaf of every other list, so a batch has few more than there's room for.
+// But each batch goes through all of the tags, so they grow if the search turns out to be long.
+fn Search.batch_size(self) -> u64 { max(@room(), 32 + @tried_count / 8) }
 
 // Returns where the lead should go on from. Nothing can match where a wanted group has no records.
 fn Search.skip_gaps(self, start: Record) -> Record {
@@ -195,7 +197,7 @@ fn group_of(waiting: Pending, lists: Map<Tag, Stored>, wanted: [Tag], order: Ord
   Group(members)
 }
 
-// Each candidate may cost a leaf of every other list, so it tries few more than it has room for.
+// Adds the candidates that match, up to the limit. `is_last` says that no more will follow.
 fn Search.add_matches(edit self, file: Pager, candidates: [Record], is_last: Bool) {
   claim if succeeds and (old self).is_tallied() { @is_tallied() }
   claim every subject: Subject {
@@ -211,8 +213,9 @@ fn Search.add_matches(edit self, file: Pager, candidates: [Record], is_last: Boo
       }
     }
 
-    batch = first_of(candidates[done..], max(@room(), min_batch_size))
+    batch = first_of(candidates[done..], @batch_size())
     done += batch.size
+    @tried_count += u64(batch.size)
     @accept(narrow(edit @filters, file, batch, is_last: is_last and done == candidates.size))
   }
 }

@@ -42,6 +42,10 @@ expect "$(tagindex show | grep -c '^tag.*: inline, 2 records$')" 200000
 expect_sequence "tag77 all" 77 200000 400000
 expect "$(tagindex find all $(seq -f '--not tag%g' 5000) --count)" 2990000
 
+# A long search that finds nothing is no slower for having a small limit. Else this takes minutes.
+timeout 60 "$PROGRAM" idx find all $(seq -f '--not tag%g' 20000) --not all --limit 1 > found
+expect "$(cat found)" ""
+
 # The tree shrinks through every form, and another tag then uses its pages.
 seq 1 2 3000000 | tagindex remove all -
 expect_sequence all 2 2 3000000
