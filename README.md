@@ -31,7 +31,7 @@ index's folder.
 | `init` | Makes an empty index, unless there is one |
 | `add TAG RECORD...`, `remove TAG RECORD...` | Tags or untags records. A `-` reads them from standard input |
 | `batch` | Makes the changes on standard input, all or none. A line is `+RECORD TAG` or `-RECORD TAG` |
-| `find TAG...` | Lists the records that have all of the tags, in rising order |
+| `find TAG...` | Lists the records that have all of the tags, in rising order. It has more options, below |
 | `show [TAG...]` | Says how these tags are stored, or else all of them |
 | `drain` | Moves the pending changes into place. That also happens whenever they outgrow their page |
 | `check` | Reads the whole index, and reports any damage |
@@ -46,6 +46,55 @@ is taken as whole. If its writer might die, save it to a file first.
 
 There's no repair command. Restore a damaged index from a copy of its whole folder, or build it
 again. If `pages` is cut short, every command reports that, and leaves the files as they are.
+
+## Searching
+This asks for the highest 50 records that are (cat or dog) and (2025 or 2026) and not hidden:
+
+    tagindex idx find cat --or dog 2025 --or 2026 --not hidden --reverse --limit 50
+
+A record matches if it has a tag of every group, and none of the `--not` tags. A search needs at
+least one group. It sees all of its tags as of one moment, with their pending changes.
+
+| Write | To |
+|-|-|
+| `TAG`, `--and TAG` | Start a group |
+| `--or TAG` | Add to a group. It has to come directly after one of that group's tags |
+| `--not TAG` | Leave out the records that have this tag |
+| `--after N`, `--before N` | Keep only the records above N, or below N, whichever the order |
+| `--reverse` | Print in falling order |
+| `--limit N` | Print only the first N of those |
+| `--count` | Print only how many records the same search would have printed |
+
+`--and`, `--or` and `--not` take the next word as their tag, even if it starts with a dash. The
+other five may each be given once, before, between or after the groups. N is written like a record.
+
+For the next page, pass the last record that was printed as `--after`, or with `--reverse` as
+`--before`. With the index from above:
+
+    $ tagindex idx find sunset --or outdoors --count
+    502
+    $ tagindex idx find sunset --or outdoors --limit 3
+    1
+    8
+    15
+    $ tagindex idx find sunset --or outdoors --limit 3 --after 15
+    16
+    22
+    29
+    $ tagindex idx find sunset --or outdoors --reverse --limit 2
+    2999999
+    3494
+    $ tagindex idx find sunset --or outdoors --reverse --limit 2 --before 3494
+    3487
+    3480
+
+Each page is a search of its own, so it sees the changes that were made since the one before.
+
+A search reads the group that has the fewest records, from one bound until it reaches the other or
+its limit. Of the other lists, it only reads the leaves that could match. So any 50 records in a row
+from a tag with 30 million take about a millisecond and 1 MB of memory. Counting them all takes
+0.15 s and the same memory. A search that lists records holds 8 bytes for each until it's done, so
+it prints nothing if it meets damage, and can be piped into a change to the same index.
 
 ## How it's stored
 The file `pages` is made of checksummed pages of 4,096 bytes: a header, the pending area, a B+tree
@@ -67,16 +116,20 @@ made with no permission bit that `pages` lacks, so `chmod 600 idx/pages` keeps l
 It doesn't take the group or the ACL of `pages`. If that matters, restrict the folder.
 
 Adding three million records to a tag takes under half a second and about 100 MB of memory, and
-they take 3 MB on disk if they're consecutive. A search reads its shortest list, and only those
-leaves of the others that could match.
+they take 3 MB on disk if they're consecutive.
 
 ## What's proved
 The proofs don't say that a command succeeds when it should. That's only tested.
 
 **Searches**
-- A search looks up just the tags that it was given. It returns exactly the records that have all of
-  them, with the pending changes counted, sorted and without repeats. That the lookup finds each
-  tag's list, and that lists and pending changes are read correctly, is only tested.
+- A search opens the index once, and looks up just the tags that it was given. It finds exactly the
+  records within its bounds that have a tag of every group and no `--not` tag, with the pending
+  changes counted, in the order that was asked for and without repeats. With a limit, it finds just
+  the first of those. Its count is the number of records that it would list.
+- If nothing changes between them, the pages of a search join up into exactly its whole answer, in
+  either direction and with any limit above 0.
+- Both of those suppose that the lookup finds each tag's list, and that its leaves and the pending
+  changes are read correctly. That's only tested, as are reading the command line and printing.
 - A packed list reads back as it was, and takes the bytes that were worked out for it. A page's
   payload reads back from that page.
 - A leaf of tags that's in order gives the right entry for a tag. Changing some of its tags keeps
@@ -121,8 +174,8 @@ The proofs don't say that a command succeeds when it should. That's only tested.
   change adds. A change looks again for a cut before it saves its journal.
 - A journal has to have the right checksum, and be that of the file's last commit or its next,
   unless the file is too damaged to tell which those are.
-- A list that's read whole has to match its count. In a tree that's read whole, the nodes have to be
-  in order and agree with their links.
+- A list that's read whole has to match its count. In a tree that's read whole, and in any part of a
+  list's tree that a search reads, the nodes have to be in order and agree with their links.
 - `check` also sees that each page has exactly one use, and that each list's form suits it.
 
 NOTES.md says what these can't see.
@@ -138,8 +191,9 @@ NOTES.md says what these can't see.
   permission that `pages` lacks.
 - That input that's cut at any byte within a line changes nothing.
 - That commands that run at once act as if they took turns, and that later searches can't keep out
-  a change that's waiting.
-- That a search reads only its shortest list whole.
+  a change that's waiting. So a search sees a record that's moving between tags as of one moment.
+- That a search skips what's outside its bounds, stops soon after its limit, and only reads the
+  leaves that could match of a longer group or a `--not` tag. Time and memory were measured by hand.
 - That damage is reported: a flipped bit or an older copy of each page, a file that's cut short or
   partly restored, an older journal, a page or a journal from another index, and sound pages that
   form a misordered tree or a looping free list.
