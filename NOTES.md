@@ -1,7 +1,10 @@
 # Notes
 
 ## Open questions about the spec
-None.
+- **Should `batch --skip-bad` skip a last line that has no newline?** Its ticket says that a bad line
+  is skipped, but doesn't name rule 9, so that rule is kept. The command changes nothing and exits
+  with 2, whatever the line holds, since the export may have been cut short. So an export that
+  merely lacks its last newline needs one added.
 
 ## The owner's decisions
 - **What can't be seen from the folder isn't damage.** An older copy of any one page is reported,
@@ -38,10 +41,12 @@ None.
 7. A damaged file is reported, and never gives a wrong answer.
 8. No command succeeds on a file that damage has cut short, or alters it. A kill, a power cut or a
    failing disk never makes a sound index count as cut short.
-9. Input whose last line is unfinished changes nothing.
+9. Input whose last line is unfinished changes nothing, even with `--skip-bad`.
 10. The journal's permission bits are never wider than those of `pages`.
 11. With any limit above 0, in either direction, the pages of a search joined together are exactly
     its whole answer, and a count with no limit is that answer's length.
+12. A line that `batch --skip-bad` skips has no effect: the index ends up as if it hadn't been there.
+13. The number that `batch --skip-bad` prints is the number of lines that it reported as skipped.
 
 ## Other rules
 - Tags are compared byte for byte, so case and spaces matter. `show` lists them in that order.
@@ -53,9 +58,14 @@ None.
 - An option's value may also be joined to it, as in `--limit=50` or `--not=hidden`.
 - A search only reports damage in the pages that it reads. One with `--limit 0`, or with bounds that
   leave nothing, still needs an index that opens.
-- In a batch, the last change to a record is the one that counts. Empty lines are skipped.
-- A command with any bad input changes nothing. It names the first bad line. A last line with no
-  newline is reported as that, whatever it holds, even only a space, a CR or a byte-order mark.
+- In a batch, the last change to a record is the one that counts. Empty lines are passed over
+  in silence. They have line numbers, but don't count as skipped. A line of only spaces is bad.
+- Without `--skip-bad`, a command with any bad input changes nothing, and names the first bad line.
+- A last line with no newline is reported as that, whatever it holds, even only a space, a CR or a
+  byte-order mark.
+- `--skip-bad` reports each bad line as it's read, before the index is opened. So if the command
+  then fails, its message comes after those reports.
+- If a skipped line's report can't be written, the batch changes nothing, and exits with 1.
 - `add` and `remove` only look at standard input if they're given a `-`. A byte-order mark at the
   start of the input is skipped.
 - A list only changes form in a drain. `show` counts the records that are in place, and gives the
