@@ -56,7 +56,7 @@ type Command =
   | init  // make an empty index, unless there is one
   | add(tag: Text, records: Words)  // tag some records; - reads them from standard input
   | remove(tag: Text, records: Words)  // take a tag off some records, given as for add
-  | batch  // make all the changes on standard input: +RECORD TAG or -RECORD TAG
+  | batch(BatchOptions)  // make the changes on stdin: +RECORD TAG or -RECORD TAG (see --skip-bad)
   | find(terms: List<Term>)  // list the records that have a tag of every group (find --help)
   | show(tags: List<Text>)  // say how these tags are stored, or else all of them
   | drain  // move the pending changes into place
@@ -64,9 +64,16 @@ type Command =
 
 type Words = List<Text> where it.size > 0
 
+data BatchOptions {
+  skip_bad: Bool,  // report each bad line and go on, then print how many were skipped
+}
+
 Options is cli.Cli { index as "INDEX", command as "COMMAND" }
+BatchOptions is cli.Cli { skip_bad as "--skip-bad" }
 
 data BadLine { number: Int, problem: Problem }
+
+fn BadLine.message(self) -> LogLine { "tagindex: line {@number}: {@problem.message}" }
 
 fn run(folder: Path, command: Command) {
   // The folder is only opened once, so a command stays with one index.
@@ -76,11 +83,7 @@ fn run(folder: Path, command: Command) {
     :init => pager.create(folder)
     :add(tag, words) => change_tag(folder, tag_of(tag), Delta.new(records_of(words), []))
     :remove(tag, words) => change_tag(folder, tag_of(tag), Delta.new([], records_of(words)))
-    :batch => {
-      var batch = input.Batch()
-      each_input_line(line => batch.add_line(line))
-      index.change(folder, batch.into_deltas())
-    }
+    :batch(options) => run_batch(folder, options.skip_bad)
     :find(terms) => {
       query = queries.parse(terms)
       answer = index.find(folder, query)
@@ -108,11 +111,28 @@ fn change_tag(folder: Path, take tag: Tag, take delta: Delta) {
   index.change(folder, changes)
 }
 
+fn run_batch(folder: Path, skips_bad: Bool) {
+  var batch = input.Batch(), skipped = 0
+  each_input_line((number, line) => batch.add_line(line) catch problem {
+    bad = BadLine { number, problem }
+    if not skips_bad { fail bad }
+    Log.line(bad.message())
+    skipped += 1
+  })
+
+  index.change(folder, batch.into_deltas())
+  if skips_bad { io.with_stdout(add => add("skipped {skipped}\n")) }
+}
+
 fn records_of(arguments: [Text]) -> List<Record> {
   var records = List<Record>()
   for argument in arguments {
     if argument == "-" {
-      each_input_line(line => for word in line.words() { records.push(input.parse_record(word)) })
+      each_input_line((number, line) => {
+        for word in line.words() {
+          records.push(input.parse_record(word) catch problem { fail BadLine { number, problem } })
+        }
+      })
     } else {
       records.push(input.parse_record(argument))
     }
@@ -123,8 +143,9 @@ fn records_of(arguments: [Text]) -> List<Record> {
 
 const byte_order_mark = "\u{feff}"
 
-// Passes on only whole lines. One without a newline may be the start of another tag or number.
-fn each_input_line(handle: fn([u8]) fails Problem) {
+// Passes on only whole lines, with their numbers. One without a newline may be the start of another
+// tag or number.
+fn each_input_line<E>(handle: fn(Int, [u8]) fails E) {
   var lines = streams.LineReader.new(system.no_limit)
   loop {
     has_line = lines.next(io.read_stdin_chunk) catch streams.LineTooLong(_) {
@@ -140,7 +161,7 @@ fn each_input_line(handle: fn([u8]) fails Problem) {
 
     var line = lines.line()
     if number == 1 { line = line.strip_prefix(byte_order_mark) else line }
-    handle(line) catch problem { fail BadLine { number, problem } }
+    handle(number, line)
   }
 }
 
@@ -176,7 +197,7 @@ fn main() -> u8 {
       journal.Unfinished(e) => io.report(1, "tagindex: {e}")
       pager.NoIndex(e) => io.report(1, "tagindex: {e}")
       Problem(problem) => io.report(2, "tagindex: {problem.message}")
-      BadLine(bad) => io.report(2, "tagindex: line {bad.number}: {bad.problem.message}")
+      BadLine(bad) => io.report(2, bad.message())
       Damaged(e) => io.report(3, "tagindex: {e}")
     }
   }

@@ -349,6 +349,74 @@ test "a line that arrives in pieces isn't unfinished" with scenarios {
   })
 }
 
+const bad_change = "expected +RECORD TAG or -RECORD TAG"
+
+fn run_skipping(input: [u8]) -> CommandResult { run_command("idx batch --skip-bad", input: input) }
+
+// Returns the result of a batch that skips the lines with these numbers, for these reasons.
+fn skipping(bad: [(Int, Str)]) -> CommandResult {
+  CommandResult {
+    stdout: "skipped {bad.size}\n",
+    stderr: bad.map(((number, reason)) => "tagindex: line {number}: {reason}\n").join(""),
+  }
+}
+
+test "with --skip-bad, a batch reports and counts its bad lines, and makes the others"
+    with scenarios {
+  with_index(() => {
+    expect run_skipping("+1 cat\n+x cat\n+2 cat\n\n+3 a\tb\n+2 dog\n")
+      == skipping([(2, bad_record), (5, bad_tag)])
+    expect run_command("idx batch", input: "+9 cat\n+x cat\n") == failure(2, "line 2: {bad_record}")
+    expect run_skipping("record tag\n \n-2\n+7 \n")
+      == skipping([(1, bad_change), (2, bad_change), (3, bad_change), (4, bad_tag)])
+    expect run_skipping(
+      "+4 cat\r\n-1 cat\r\n-4\r\n\r\n-18446744073709551616 cat\r\n+18446744073709551615 cat\r\n"
+    ) == skipping([(3, bad_change), (5, bad_record)])
+
+    for input in ["-2 dog\n+5 dog\n", "", "\u{feff}\n\r\n"] {
+      expect run_skipping(input) == CommandResult { stdout: "skipped 0\n" }
+    }
+
+    expect output_of("find cat") == "2\n4\n18446744073709551615\n"
+    expect output_of("show")
+      == "cat: nothing stored; pending +3 -1\ndog: nothing stored; pending +1 -1\n"
+  })
+}
+
+test "a batch that fails prints no count, and says why after its reports" with scenarios {
+  with_index(() => {
+    (input, report) = ("+1 a\n+x a\n", "line 2: {bad_record}\ntagindex:")
+    expect run_command("other batch --skip-bad", input: input)
+      == failure(1, "{report} there's no index there (make one with `init`)")
+
+    write_file("idx/pages", pages_file()[..4096])
+    expect run_skipping(input) == failure(3, "{report} the index is damaged at page 1")
+  })
+}
+
+test "--skip-bad doesn't skip an unfinished line, whatever it holds" with scenarios {
+  with_index(() => {
+    files = index_files()
+    for last in ["+2 gold", "+2", "+x a", " ", "\r"] {
+      expect run_skipping("+1 a\n+x a\n{last}")
+        == failure(2, "line 2: {bad_record}\ntagindex: line 3: {unfinished_line}")
+      expect index_files() == files
+    }
+  })
+}
+
+test "only batch has --skip-bad, and its help says so" with scenarios {
+  with_index(() => {
+    for command in ["add", "remove"] {
+      result = run_command("idx {command} a - --skip-bad", input: "1\n")
+      expect result.exit_code == 2 and result.stdout == ""
+    }
+
+    expect output_of("show") == "" and output_of("batch --help").contains("\n  --skip-bad ")
+    expect output_of("--help").contains("--skip-bad")
+  })
+}
+
 test "only init makes an index, and it keeps one that's there" with scenarios {
   with_index(() => {
     expect run_command("other add a 1")
