@@ -116,12 +116,19 @@ fn run_batch(folder: Path, skips_bad: Bool) {
   each_input_line((number, line) => batch.add_line(line) catch problem {
     bad = BadLine { number, problem }
     if not skips_bad { fail bad }
-    Log.line(bad.message())
+    report_skipped(bad)
     skipped += 1
   })
 
   index.change(folder, batch.into_deltas())
   if skips_bad { io.with_stdout(add => add("skipped {skipped}\n")) }
+}
+
+// The log would lose a report in silence, as on a full disk, and the count would then be wrong.
+fn report_skipped(bad: BadLine) {
+  if Stderr.write("{bad.message()}\n") is :failed(reason) {
+    fail io.Error { path: "standard error", reason }
+  }
 }
 
 fn records_of(arguments: [Text]) -> List<Record> {

@@ -32,4 +32,13 @@ if [ -c /dev/full ]; then
     "$PROGRAM" idx $command > /dev/full 2> /dev/null || code=$?
     expect "$command: $code" "$command: 1"
   done
+
+  # A line is only skipped if its report can be written.
+  code=0
+  printf '+1 lost\nbad\n' | "$PROGRAM" idx batch --skip-bad > count 2> /dev/full || code=$?
+  expect "$code: $(cat count)$("$PROGRAM" idx find lost)" "1: "
+
+  code=0
+  "$PROGRAM" idx batch --skip-bad < /dev/null > /dev/full 2> /dev/null || code=$?
+  expect "$code" 1
 fi
