@@ -383,6 +383,77 @@ test "with --skip-bad, a batch reports and counts its bad lines, and makes the o
   })
 }
 
+// A line of a generated batch. Most of the bad ones are close to a change that would show.
+table Line    | sign: Str | rest: Str              | reason: Str {
+  adds        | "+"       | " a"                   | ""
+  removes     | "-"       | " a"                   | ""
+  adds_other  | "+"       | " très grand"          | ""
+  no_sign     | ""        | " a"                   | bad_change
+  indented    | " +"      | " a"                   | bad_change
+  no_tag      | "-"       | ""                     | bad_change
+  two_signs   | "+-"      | " unused"              | bad_record
+  huge_record | "+1"      | "000000000000000000 a" | ""
+  over_limit  | "+2"      | "000000000000000000 a" | bad_record
+  empty_tag   | "+"       | " "                    | bad_tag
+  tab         | "-"       | " a\t"                 | bad_tag
+  inner_cr    | "+"       | " a\r+1 b"             | bad_tag
+}
+
+type Digit = Int where 0 <= it <= 3
+
+// Each line has a digit between its sign and the rest. `none` is an empty line.
+type Lines = List<(Line, Digit)?> where it.size <= 12
+
+test "the index ends up as if the skipped lines hadn't been there" (given: Lines, has_cr: Bool)
+    with scenarios {
+  ending = if has_cr { "\r\n" } else { "\n" }
+  var input = "", good = "", bad = List<(Int, Str)>()
+  for at, entry in given {
+    some((line, record)) = entry else {
+      input.add(ending)
+      continue
+    }
+
+    text = "{line.sign}{record}{line.rest}{ending}"
+    input.add(text)
+    if line.reason.is_empty() { good.add(text) } else { bad.push((at + 1, line.reason)) }
+  }
+
+  with_index(() => {
+    change("add a 1 2")
+    before = pages_file()
+    change("batch", good)
+    expected = index_files()
+
+    write_file("idx/pages", before)
+    expect run_skipping(input) == skipping(bad)
+    expect index_files() == expected
+  })
+}
+
+test "a line of any bytes or length is skipped by itself" with scenarios {
+  with_index(() => {
+    longest = "x".repeat(1000)
+    input = concat([
+      "\u{feff}record,tag\n+1 caf",
+      [0xe9],
+      "\n+2 {longest}\n-2 {longest}x\n+3 {longest.repeat(200)}\n",
+      [0, 0xff],
+      "\n\u{feff}-2 {longest}\n+4 {longest}\n",
+    ])
+
+    expect run_skipping(input) == skipping([
+      (1, bad_change),
+      (2, bad_tag),
+      (4, bad_tag),
+      (5, bad_tag),
+      (6, bad_change),
+      (7, bad_change),
+    ])
+    expect output_of("show") == "{longest}: nothing stored; pending +2 -0\n"
+  })
+}
+
 test "a batch that fails prints no count, and says why after its reports" with scenarios {
   with_index(() => {
     (input, report) = ("+1 a\n+x a\n", "line 2: {bad_record}\ntagindex:")
@@ -921,6 +992,26 @@ test "whatever fails, a batch that reshapes the tree of tags is all or nothing" 
   with_wide_index(batch.stored, () => check_all_or_nothing("idx batch", batch.input(), reads))
 }
 
+test "whatever fails, a batch that skips lines is all or nothing, and has no count unless it's made"
+    with scenarios {
+  set_time_limit(120s)
+  input = "+1 a\nbad\n+1 b\n" + each("", wide_batch("+", 1, 5))
+  with_index(() => if each(true, false) {
+    check_all_or_nothing("idx batch --skip-bad", input, reads: ["idx show", "idx check"])
+  } else {
+    var result = CommandResult {}
+    simulate(() => { result = run_skipping(input) })
+    if result.exit_code == 0 { expect result == skipping([(2, bad_change)]) }
+    if result.stdout != "" {
+      expect result.stdout == "skipped 1\n" and output_of("find a b") == "1\n"
+
+      // A count can't be taken back if the command is killed as it prints, or that write fails.
+      expect result.exit_code is 0 | 137
+        or (result.exit_code == 1 and result.stderr.contains("standard output"))
+    }
+  })
+}
+
 test "whatever fails in a drain that splits or merges the tree of tags, searches are the same"
     with scenarios {
   set_time_limit(120s)
@@ -972,6 +1063,18 @@ test "a search sees a record that's moving between tags as of one moment" with s
     change("drain")
     check_concurrent("idx batch", "idx find {search}", first_input: batch)
   })
+}
+
+test "two batches that skip lines act as if one ran after the other" with scenarios {
+  with_index(
+    () => check_concurrent(
+      "idx batch --skip-bad",
+      "idx batch --skip-bad",
+      reads: ["idx find a", "idx find b"],
+      first_input: "+1 a\nbad\n-1 b\n",
+      second_input: "-1 a\nbad\n+1 b\nbad\n",
+    )
+  )
 }
 
 test "two runs of init at once make one index" with scenarios {

@@ -59,4 +59,11 @@ expect_sequence all 2 2 6
 size=$(wc -c < idx/pages)
 seq 2900000 | tagindex add again -
 expect "$(wc -c < idx/pages)" "$size"
+
+# Two million lines, of which every other one is bad, and has a report of its own.
+seq 2000000 | awk '{ print "+" $1, ($1 % 2 ? "export" : "ex\tport") }' > export
+expect "$(tagindex batch --skip-bad < export 2> bad)" "skipped 1000000"
+reason="a tag is 1 to 1,000 bytes of UTF-8, with no control characters"
+seq 2 2 2000000 | sed "s/.*/tagindex: line &: $reason/" | cmp - bad
+expect_sequence export 1 2 1999999
 tagindex check
