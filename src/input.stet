@@ -26,6 +26,10 @@ pub fn Batch.new() -> Batch { Batch { changes: Map() } }
 
 // Reads a line such as "+7 red" or "-12 dark blue".
 pub fn Batch.add_line(edit self, line: [u8]) {
+  // A bad line has no effect, so a batch can go on without it. An empty line isn't bad.
+  claim if fails or line.is_empty() { identical(self, old self) }
+  claim if line.is_empty() { succeeds }
+
   if line.is_empty() { return }
   (head, some(rest)) = line.cut(' ') else fail Problem.bad_change
   if not (head.starts_with("+") or head.starts_with("-")) { fail Problem.bad_change }

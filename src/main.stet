@@ -112,13 +112,32 @@ fn change_tag(folder: Path, take tag: Tag, take delta: Delta) {
 }
 
 fn run_batch(folder: Path, skips_bad: Bool) {
-  var batch = input.Batch(), skipped = 0
-  each_input_line((number, line) => batch.add_line(line) catch problem {
-    bad = BadLine { number, problem }
-    if not skips_bad { fail bad }
-    report_skipped(bad)
-    skipped += 1
-  })
+  // The count is that of the reports that were written. It's only printed after the change.
+  claim if succeeds and skips_bad { io.printed() == "skipped {Stderr.write.calls.size}\n".bytes }
+  claim before index.change(_, _) {
+    every Stderr.write(_) returned outcome { outcome is :done }
+  }
+
+  claim before Stdout.write(_) { skips_bad and index.change returned _ }
+
+  // Each bad line has one report, and without the option none is skipped.
+  claim before index.change(_, _) {
+    Stderr.write.calls.size == input.Batch.add_line.calls.count(call => call.result is none)
+      and (skips_bad or input.Batch.add_line never failed _)
+  }
+
+  var batch = input.Batch(), lines = streams.LineReader.new(system.no_limit), skipped = 0
+  while read_line(edit lines) {
+    invariant skipped == Stderr.write.calls.size
+    invariant skipped == input.Batch.add_line.calls.count(call => call.result is none)
+
+    batch.add_line(current_line(lines)) catch problem {
+      bad = BadLine { number: lines.number, problem }
+      if not skips_bad { fail bad }
+      report_skipped(bad)
+      skipped += 1
+    }
+  }
 
   index.change(folder, batch.into_deltas())
   if skips_bad { io.with_stdout(add => add("skipped {skipped}\n")) }
@@ -135,11 +154,14 @@ fn records_of(arguments: [Text]) -> List<Record> {
   var records = List<Record>()
   for argument in arguments {
     if argument == "-" {
-      each_input_line((number, line) => {
-        for word in line.words() {
-          records.push(input.parse_record(word) catch problem { fail BadLine { number, problem } })
+      var lines = streams.LineReader.new(system.no_limit)
+      while read_line(edit lines) {
+        for word in current_line(lines).words() {
+          records.push(input.parse_record(word)) catch problem {
+            fail BadLine { number: lines.number, problem }
+          }
         }
-      })
+      }
     } else {
       records.push(input.parse_record(argument))
     }
@@ -148,28 +170,25 @@ fn records_of(arguments: [Text]) -> List<Record> {
   records
 }
 
+// Moves to the next line of standard input, or returns false at its end. The line has to be whole,
+// since one without a newline may be the start of another tag or number.
+fn read_line(edit lines: streams.LineReader) -> Bool {
+  has_line = lines.next(io.read_stdin_chunk) catch streams.LineTooLong(_) {
+    panic("lines have no limit")
+  }
+
+  if has_line and lines.line_with_ending().last() != '\n' {
+    fail BadLine { number: lines.number, problem: :unfinished_line }
+  }
+
+  has_line
+}
+
 const byte_order_mark = "\u{feff}"
 
-// Passes on only whole lines, with their numbers. One without a newline may be the start of another
-// tag or number.
-fn each_input_line<E>(handle: fn(Int, [u8]) fails E) {
-  var lines = streams.LineReader.new(system.no_limit)
-  loop {
-    has_line = lines.next(io.read_stdin_chunk) catch streams.LineTooLong(_) {
-      panic("lines have no limit")
-    }
-
-    if not has_line { return }
-
-    number = lines.number
-    if lines.line_with_ending().last() != '\n' {
-      fail BadLine { number, problem: :unfinished_line }
-    }
-
-    var line = lines.line()
-    if number == 1 { line = line.strip_prefix(byte_order_mark) else line }
-    handle(number, line)
-  }
+fn current_line(lines: streams.LineReader) -> [u8] {
+  line = lines.line()
+  if lines.number == 1 { line.strip_prefix(byte_order_mark) else line } else { line }
 }
 
 fn print_records(records: [Record]) {
