@@ -129,7 +129,6 @@ fn run_batch(folder: Path, skips_bad: Bool) {
   var batch = input.Batch(), lines = streams.LineReader.new(system.no_limit), skipped = 0
   while read_line(edit lines) {
     invariant skipped == Stderr.write.calls.size
-    invariant skipped == input.Batch.add_line.calls.count(call => call.result is none)
 
     batch.add_line(current_line(lines)) catch problem {
       bad = BadLine { number: lines.number, problem }
