@@ -31,6 +31,7 @@ index's folder.
 | `init` | Makes an empty index, unless there is one |
 | `add TAG RECORD...`, `remove TAG RECORD...` | Tags or untags records. A `-` reads them from standard input |
 | `batch` | Makes the changes on standard input, all or none. A line is `+RECORD TAG` or `-RECORD TAG` |
+| `batch --skip-bad` | The same, but it reports and skips the bad lines, as below |
 | `find TAG...` | Lists the records that have all of the tags, in rising order. It has more options, below |
 | `show [TAG...]` | Says how these tags are stored, or else all of them |
 | `drain` | Moves the pending changes into place. That also happens whenever they outgrow their page |
@@ -46,6 +47,22 @@ is taken as whole. If its writer might die, save it to a file first.
 
 There's no repair command. Restore a damaged index from a copy of its whole folder, or build it
 again. If `pages` is cut short, every command reports that, and leaves the files as they are.
+
+## Skipping bad lines
+A batch stops at its first bad line, and changes nothing. With `--skip-bad`, it reports each bad
+line on standard error and goes on. It makes the good lines as one change, prints how many it
+skipped, and exits with 0, even if that was all of them. Empty lines don't count as skipped.
+
+    $ printf '+1 cat\n+x cat\n\n+2 cat\n+3\n' > export.txt
+    $ tagindex idx batch --skip-bad < export.txt 2> bad.txt
+    skipped 2
+    $ cat bad.txt
+    tagindex: line 2: a record is a whole number from 0 to 18446744073709551615
+    tagindex: line 5: expected +RECORD TAG or -RECORD TAG
+
+If the command fails, it prints no count, and its message comes after the reports. It fails, and
+changes nothing, if a report can't be written or if the last line has no newline. That line is never
+skipped, since the input may have been cut short. If you know that it's whole, add the newline.
 
 ## Searching
 This asks for the highest 50 records that are (cat or dog) and (2025 or 2026) and not hidden:
@@ -138,6 +155,10 @@ The proofs don't say that a command succeeds when it should. That's only tested.
 **Changes**
 - A batch's changes to a tag come to the same as making them one at a time. Reading its lines is
   only tested.
+- A line that's found to be bad leaves the batch as it was. Without `--skip-bad`, the change isn't
+  made after one. With it, the change is only made once a report has been written for each.
+- `batch --skip-bad` only prints after its change is made. If it succeeds, it prints just `skipped`
+  and the number of those reports. Which lines are bad, and what the reports say, are only tested.
 - Adding changes to the pending area comes to the same as making them after those that were
   waiting, and leaves other tags alone. What's saved as that area fits on its page.
 - Applying two runs of changes to a list in turn gives the same list as merging them first. So a
@@ -189,6 +210,8 @@ NOTES.md says what these can't see.
   while the tree of tags splits and merges. The built program is killed as it drains.
 - That none of those faults makes a sound file count as cut short, or leaves a file with a
   permission that `pages` lacks.
+- That `batch --skip-bad` leaves the same files as a batch of just its good lines, on generated
+  input. It's also run on two million lines.
 - That input that's cut at any byte within a line changes nothing.
 - That commands that run at once act as if they took turns, and that later searches can't keep out
   a change that's waiting. So a search sees a record that's moving between tags as of one moment.
