@@ -136,58 +136,66 @@ Adding three million records to a tag takes under half a second and about 100 MB
 they take 3 MB on disk if they're consecutive.
 
 ## What's proved
-The proofs don't say that a command succeeds when it should. That's only tested.
+The proofs cover single steps of a command, and the order of some of them. These are only tested:
+that a command succeeds when it should, reading the command line and the lines of input, and that
+the files give back what was put in them.
 
 **Searches**
-- A search opens the index once, and looks up just the tags that it was given. It finds exactly the
-  records within its bounds that have a tag of every group and no `--not` tag, with the pending
-  changes counted, in the order that was asked for and without repeats. With a limit, it finds just
-  the first of those. Its count is the number of records that it would list.
+- A search finds exactly the records within its bounds that have a tag of every group and no `--not`
+  tag, with the pending changes counted, in the order that was asked for and without repeats. With a
+  limit, it finds just the first of those. Its count is the number of records that it would list.
 - If nothing changes between them, the pages of a search join up into exactly its whole answer, in
   either direction and with any limit above 0.
-- Both of those suppose that the lookup finds each tag's list, and that its leaves and the pending
-  changes are read correctly. That's only tested, as are reading the command line and printing.
-- A packed list reads back as it was, and takes the bytes that were worked out for it. A page's
-  payload reads back from that page.
-- A leaf of tags that's in order gives the right entry for a tag. Changing some of its tags keeps
-  the other entries, and the order. Finding the right leaf is only tested.
+- Both of those suppose that each tag's list and the pending changes are found and read correctly.
+  That's only tested, as is printing the answer.
+- A search opens the index once, and looks up the tags that it was given.
 
 **Changes**
-- A batch's changes to a tag come to the same as making them one at a time. Reading its lines is
-  only tested.
-- A line that's found to be bad leaves the batch as it was. Without `--skip-bad`, the change isn't
-  made after one. With it, the change is only made once a report has been written for each.
-- `batch --skip-bad` only prints after its change is made. If it succeeds, it prints just `skipped`
-  and the number of those reports. Which lines are bad, and what the reports say, are only tested.
+
+It's only tested that each step here hands all of its changes to the next. So it isn't proved that
+every change you give, or every good line of a batch, ends up in the index.
+- A batch's changes to a tag come to the same as making them one at a time.
 - Adding changes to the pending area comes to the same as making them after those that were
   waiting, and leaves other tags alone. What's saved as that area fits on its page.
-- Applying two runs of changes to a list in turn gives the same list as merging them first. So a
-  drain between them doesn't show, if it stores that list, which is only tested.
-- A change commits at most once, only after it has added its input to the pending area and saved or
-  drained that, and it only succeeds if the commit does. `drain` only succeeds if it has drained
-  and committed, or nothing was pending.
-- Only the journal's code writes in place, and only after its save has succeeded. Only that code
-  removes the journal, and only after a sync. That the journal holds the right pages is only tested.
+- Applying two runs of changes to a list in turn gives the same list as merging them first. That a
+  drain stores that list, and so doesn't change a search, is only tested.
+- A change or a drain commits at most once, and only succeeds if its commit does. It first saves or
+  drains the pending area, unless it's a drain with nothing to do.
+
+**Bad lines in a batch**
+- A line that's found to be bad adds nothing to the batch.
+- Without `--skip-bad`, the change isn't made after a bad line. With it, the change is only made
+  once a report has been written for each.
+- `batch --skip-bad` only prints its count after the change is made. If it succeeds, its standard
+  output is just `skipped` and the number of those reports.
+- Which lines are bad, and what the reports say, are only tested.
+
+**Files**
+- Only the journal's code overwrites pages or removes a file. A change only overwrites pages once
+  its journal is saved. That the journal holds the right pages, and is never removed too early, is
+  only tested.
 - A command opens the index's folder once, and reads and writes only through that. So it never
   touches another index that takes the folder's name.
+- A packed list reads back as it was, and takes the bytes that were worked out for it. What's put on
+  a page reads back from that page.
+- On a page of tags that's in order, a lookup gives the right entry. Changing some of its tags keeps
+  the other entries, and the order. Finding the right page is only tested.
+- A journal is saved with no permission beyond those that were just read from a file. That this file
+  is `pages`, and that the journal really gets no more, is only tested.
 
 **Forms**
-- The rule that picks a form keeps to the limits above. Adding and removing one record, however
-  often, changes its answer at most once, and a list that has left a form needs more than 16 records
-  to go back. That holds for any record numbers, since one adds at most ten bytes to a packed list.
+- The rule that picks a form keeps to the limits above, for any record numbers. Adding and removing
+  one record, however often, changes the form at most once. A list that has left a form only goes
+  back after more than 16 records are added or removed.
 - A changed list always gets the form that the rule picks. For a long tree this goes by the count
   that's kept beside the tag. That the count is right is only tested.
 
 **Damage**
 - No page passes its checksum as two different versions. That the ledger has each page's latest
   version is only tested.
-- An index only opens if its file was found to have all the pages that its header counts, or, beside
-  a journal, all those that it had before that change. The file is never resized to more than the
-  length that was last found. That a refused command writes nothing is only tested.
-
-**Permissions**
-- The journal is saved with a mode that has no bit beyond those of the last mode that was read. That
-  this is the mode of `pages`, and that the new file gets no more, is only tested.
+- An index only opens if its file has all the pages that its header counts, or, beside a journal,
+  all those that it had before that change. Resizing the file never pads it beyond the length that
+  was last seen. That a refused command writes nothing is only tested.
 
 ## What's checked as it runs
 - Every page that's read has to have the right checksum, number, kind and version.
