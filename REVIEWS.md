@@ -68,3 +68,96 @@ All of it was with the built program.
 - Up to 32 commands at once for 40 s. None failed, or took over 1.6 s.
 
 Not tried: power cuts, files from before pages had versions, checksum collisions, and a second user.
+
+## 2027-01-07, a second look, at 0d9ab16
+This one looked where the review above didn't. It found two more bugs, and no wrong answer or lost
+change. The code hasn't changed, so the bug above is still open too.
+
+### Bug: after a kill, an index can't be changed within the memory that was enough before
+The input is 4 million records in 100,000 tags of 40 each, with about 1.2 GB of memory to use. The
+batch is killed once its journal is there. In bash:
+
+    ulimit -d 1200000
+    seq 4000000 | awk '{ print "+" $1, "t" $1 % 100000 }' > export.txt
+    tagindex whole init; tagindex whole batch < export.txt    # left alone, it succeeds
+    tagindex idx init; tagindex idx batch < export.txt &
+    until [ -e idx/journal ]; do :; done; kill -9 $!
+    tagindex idx drain
+    tagindex idx add x 1
+
+**The right answer** is that both of the last two succeed. README.md says of an interrupted change
+that "the next change finishes it", and this change fitted in that memory.
+
+**The program** stopped with "The program ran out of memory", a stack trace and exit code 102. So
+did each `drain`, `add` and `remove` that followed, and README.md says never to delete a journal.
+Searches were still right, and `check` said ok. A `drain` with the limit lifted put it right.
+
+With no limit, the batch peaked at 826 MB, and finishing it at 1,208 MB. For 36 million records in
+1.1 million tags, the peaks were 8.8 GB and 13.2 GB. So a change like these that takes over about
+two thirds of the memory can be saved, but not finished after a kill.
+
+### Bug: on a busy index, one `add` can wait for minutes while later commands go ahead
+Twelve workers each add one record at a time, and three run a search that takes 0.3 s alone. An
+`add` takes 2 ms alone. In bash, on four cores:
+
+    tagindex idx init
+    seq 100000000 | tagindex idx add all -
+    seq 1 2 100000000 | tagindex idx add odd -
+    end=$((SECONDS + 400))
+    repeat() {
+      while ((SECONDS < end)); do
+        start=$EPOCHREALTIME; tagindex idx "$@" &> /dev/null
+        echo "$start $EPOCHREALTIME $? $1" >> log
+      done
+    }
+    for n in $(seq 12); do repeat add new $n & done
+    for n in 1 2 3; do repeat find all odd --count & done
+    wait
+    awk '{ print $2 - $1, $4 }' log | sort -n | tail
+
+**The right answer** is that each command takes a second or two. There are never more than 14 others
+ahead of it, and together they're about a second of work. README.md says that "later searches can't
+keep out a change that's waiting". NOTES.md only promises that to the change that's next in line.
+
+**The program** took 0.9 s for the median `add`, but over 100 s for six of them. The slowest took
+214 s, during which 551 searches and 1,287 other adds began and finished. One search took 34 s.
+Every command succeeded in the end.
+
+It varies from run to run, and with the load. The slowest `add` in other runs:
+
+| Workers that add | Workers that read | Slowest `add` |
+|-|-|-|
+| 12 | 3, as above | 115 s |
+| 4 | 3, as above | 15 s |
+| 12 | 4, with `find all --count` (0.25 s) | 14 s |
+| 3 | 3, with `check` (0.4 s) | 43 s |
+
+### For the owner to decide
+Each of these was tried, and could hurt a user. None is counted as a bug.
+- **A copy made with hard links isn't a backup.** After `cp -al idx backup`, a `remove` in `idx`
+  shows in `backup` too, since `pages` is changed in place. Should the advice on copying say so?
+- **The message after a 10 s wait gives bad advice.** It says to "end the run that has it", and
+  speaks of removing a file on WASI. Here the other command is usually just busy.
+
+Decided already, and still as NOTES.md says:
+- After a kill, a search reads the whole journal until the next change. Counting 40 records beside
+  the journal of the first bug took 800 MB.
+- Damage that leaves a checksum right can pass `check`.
+
+### What else was tried
+All of it was with the built program.
+- Power cuts. The file calls of batches and drains were recorded, some with a kill, and replayed
+  with unsynced sectors and names dropped at random. In each of 42,900 such states, the change was
+  whole or absent, none that had been reported was lost, and the next change succeeded.
+- Files from before pages had versions, made by the program at 7f1a545. About half of those runs
+  began with one, and 65 with a journal that it had left.
+- 17,000 pages with a byte changed and the checksum made right. No command panicked or hung.
+- A journal and a file of 4.5 GB, killed in mid-write, then finished, emptied and filled again.
+- Every allowed Unicode character in a tag, through `batch`, `find` and `show`.
+- SIGINT, SIGTERM and SIGHUP at file calls, a limit on file size, syncs of 35 s, and a lock, a
+  writer and a reader that each stalled for over a minute.
+- Standard input as a terminal, one that hangs up, a socket that's reset, and a folder. Index
+  folders named like commands, with bytes that aren't UTF-8, or reached through `..` and links.
+
+Not tried: a second user, a real power cut, a read-only or network file system, and a file of over
+500 GB, where the ledger gets its last level.
