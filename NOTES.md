@@ -1,10 +1,7 @@
 # Notes
 
 ## Open questions about the spec
-- **Should `batch --skip-bad` skip a last line that has no newline?** Its ticket says that a bad line
-  is skipped, but doesn't name rule 9, so that rule is kept. The command changes nothing and exits
-  with 2, whatever the line holds, since the export may have been cut short. So an export that
-  merely lacks its last newline needs one added.
+None.
 
 ## The owner's decisions
 - **What can't be seen from the folder isn't damage.** An older copy of any one page is reported,
@@ -28,6 +25,7 @@
   so that several fit on a page.
 - **The journal takes only the permission bits of `pages`.** Its owner, group and ACL are those of
   any new file.
+- **`--skip-bad` never skips a last line that has no newline.** Rule 9 stays.
 
 ## Rules that must always hold
 1. A search gives exactly the matching records, in order, each once, as of one moment. A record

@@ -224,6 +224,28 @@ test "a count is the number of records that the same search would have printed" 
   })
 }
 
+// Returns the option with each of the authors from `first` to 299.
+fn authors(option: Str, first: Int, step: Int = 1) -> Text {
+  var text = ""
+  for number in first..300 by step { text.add(" {option} u{number}") }
+  text
+}
+
+test "a search may have hundreds of tags" with scenarios {
+  with_index(() => {
+    change("batch", List.filled_by(1200, i => "+{i + 1} all\n+{i + 1} u{(i + 1) % 300}\n").join(""))
+    change(
+      "batch",
+      "+300 u7\n-301 u1\n+5 u0\n+18446744073709551615 all\n+0 u298\n-1198 u298\n+1196 u2\n",
+    )
+
+    expect found_by("all {authors("--not", 1)}") == "301 600 900 1198 1200 18446744073709551615"
+    expect found_by("u0 {authors("--or", 1)} --or u0 --or unused --count") == "1199"
+    mixed = "u0 {authors("--or", 2, step: 2)} {authors("--not", 0, step: 3)}"
+    expect found_by("{mixed} --reverse --before 1200 --limit 4") == "1196 1192 1190 1186"
+  })
+}
+
 test "the help for find has every option, and doesn't say that --limit can be repeated"
     with scenarios {
   with_index(() => {
@@ -473,6 +495,10 @@ test "--skip-bad doesn't skip an unfinished line, whatever it holds" with scenar
         == failure(2, "line 2: {bad_record}\ntagindex: line 3: {unfinished_line}")
       expect index_files() == files
     }
+
+    expect run_skipping("+7 late\n+x late\n+8 late")
+      == failure(2, "line 2: {bad_record}\ntagindex: line 3: {unfinished_line}")
+    expect found_by("late --count") == "0"
   })
 }
 
