@@ -28,7 +28,7 @@ claim never uses io.Folder.save except [journal.Journal.commit, pager.create]
 claim never uses io.Folder.remove except [journal.Journal.commit, journal.recover]
 
 // Files are only reached through an open folder, and never by a path, which may have come to name
-// another index.
+// another index. None is read whole, since it may be larger than the memory that's left.
 claim never uses files except [
   io.make_folders,
   io.Folder.open_to_edit,
@@ -36,7 +36,6 @@ claim never uses files except [
   io.Folder.exists,
   io.Folder.open,
   io.Folder.open_to_write,
-  io.Folder.read,
   io.Folder.save,
   io.Folder.remove,
   io.Folder.sync,

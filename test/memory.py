@@ -38,12 +38,47 @@ def kill_beside_journal(*arguments):
     raise AssertionError("no kill left a journal")
 
 
-with open("input", "w") as lines:
-    lines.writelines(f"+{n} t{n % 10_000}\n" for n in range(400_000))
+def write_input(lines):
+    with open("input", "w") as file:
+        file.writelines(lines)
 
+
+def summary():
+    return subprocess.run(COMMAND + ["check"], stdout=subprocess.PIPE, check=True).stdout
+
+
+def try_change(name, arguments, lines):
+    """Makes the change, and tries each way of finishing it after a kill."""
+    write_input(lines)
+    shutil.copytree("idx", "before")
+    needed, expected = peak_mb(*arguments), summary()
+    kill_beside_journal(*arguments)
+    os.rename("idx", "killed")
+    os.mkdir("idx")
+
+    # Whoever runs the change again has its input in memory while the journal is finished.
+    for finisher in [["add", "x", "1"], ["remove", "x", "1"], arguments, ["drain"]]:
+        restore("killed")
+        used = peak_mb(*finisher)
+        assert not os.path.exists("idx/journal")
+        if used > needed + SLACK_MB:
+            failures.append(f"{name} took {needed} MB, and finishing it by {finisher[0]} {used} MB")
+
+    assert summary() == expected, f"{name} wasn't made whole"
+    shutil.rmtree("before")
+    shutil.rmtree("killed")
+
+
+def spread(count):
+    """Returns record numbers that are far apart, and so take about six bytes each."""
+    return (f"{n << 40}\n" for n in range(count))
+
+
+failures = []
 subprocess.run(COMMAND + ["init"], check=True)
-shutil.copytree("idx", "before")
-needed = peak_mb("batch")
-kill_beside_journal("batch")
-used = peak_mb("drain")
-assert used <= needed + SLACK_MB, f"the batch took {needed} MB, and finishing it {used} MB"
+try_change("a page for each tag", ["batch"], (f"+{n} t{n % 10_000}\n" for n in range(400_000)))
+try_change("a record for each page", ["batch"], (f"+{400_000 + n} t{n}\n" for n in range(10_000)))
+try_change("freeing pages", ["batch"], (f"-{n} t{n % 10_000}\n" for n in range(400_000)))
+try_change("long tags", ["batch"], (f"+1 {n:0900}\n" for n in range(20_000)))
+try_change("a long list", ["add", "long", "-"], spread(3_000_000))
+assert not failures, "\n".join(failures)
