@@ -45,6 +45,9 @@ None.
     its whole answer, and a count with no limit is that answer's length.
 12. A line that `batch --skip-bad` skips has no effect: the index ends up as if it hadn't been there.
 13. The number that `batch --skip-bad` prints is the number of lines that it reported as skipped.
+14. A change that fitted in memory can be finished in that memory after a kill, give or take a few
+    MB. That includes a journal that an earlier release left.
+15. A damaged journal is reported before any page is overwritten.
 
 ## Other rules
 - Tags are compared byte for byte, so case and spaces matter. `show` lists them in that order.

@@ -133,7 +133,9 @@ made with no permission bit that `pages` lacks, so `chmod 600 idx/pages` keeps l
 It doesn't take the group or the ACL of `pages`. If that matters, restrict the folder.
 
 Adding three million records to a tag takes under half a second and about 100 MB of memory, and
-they take 3 MB on disk if they're consecutive.
+they take 3 MB on disk if they're consecutive. Finishing an interrupted change takes far less memory
+than making it, since the journal is checked and then copied a page at a time. That's 13 MB for a
+batch that took 826 MB.
 
 ## What's proved
 The proofs cover single steps of a command, and the order of some of them. These are only tested:
@@ -201,8 +203,8 @@ every change you give, or every good line of a batch, ends up in the index.
 - Every page that's read has to have the right checksum, number, kind and version.
 - The file can't be longer than its header says, or shorter, except for the pages that an unfinished
   change adds. A change looks again for a cut before it saves its journal.
-- A journal has to have the right checksum, and be that of the file's last commit or its next,
-  unless the file is too damaged to tell which those are.
+- Before any of it is used, a journal has to have the right checksum and layout. It has to be that
+  of the file's last commit or its next, unless the file is too damaged to tell which those are.
 - A list that's read whole has to match its count. In a tree that's read whole, and in any part of a
   list's tree that a search reads, the nodes have to be in order and agree with their links.
 - `check` also sees that each page has exactly one use, and that each list's form suits it.
@@ -216,6 +218,8 @@ NOTES.md says what these can't see.
 - That a change is all or nothing, and that searches don't notice a drain. A kill, a power cut and
   a failing disk are simulated at each file operation, in `add`, `remove`, `batch` and `drain`, also
   while the tree of tags splits and merges. The built program is killed as it drains.
+- That a killed change is finished within the memory that it took, by any kind of change, and that a
+  journal from an earlier release is finished too.
 - That none of those faults makes a sound file count as cut short, or leaves a file with a
   permission that `pages` lacks.
 - That `batch --skip-bad` leaves the same files as a batch of just its good lines, on generated

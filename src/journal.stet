@@ -16,9 +16,27 @@ pub data Journal {
 
 Journal is Bytes { is_saved = true }
 
-// Returns how many pages the file has after the change.
-pub fn Journal.new_page_count(self) -> PageNumber {
-  @old_page_count + PageNumber(@new_pages.count((number, _) => number >= @old_page_count))
+// A journal that an interrupted change has left, and that has been checked. Its pages stay in its
+// file until they're needed, so it takes little memory to finish.
+pub type Saved {
+  file: io.File,
+  pub readonly old_page_count: PageNumber,
+  places: Map<PageNumber, Int>,  // This says where each new page is in the file.
+}
+
+// Returns how many pages the index has after the change.
+pub fn Saved.new_page_count(self) -> PageNumber {
+  @old_page_count + PageNumber(@places.count((number, _) => number >= @old_page_count))
+}
+
+pub fn Saved.has(self, number: PageNumber) -> Bool { @places.has(number) }
+
+pub fn Saved.page(self, number: PageNumber) -> List<u8> {
+  @file.read_exact(@places[number], page_size) else fail Damaged.journal
+}
+
+pub fn Saved.all_pages(self) -> Map<PageNumber, List<u8>> {
+  Map.of(@places.keys(), number => (number, @page(number)))
 }
 
 // The change was saved and searches see it, but its pages aren't all in place yet.
@@ -31,21 +49,64 @@ pub Unfinished is Shown {
 }
 
 pub const file_name = "journal"
+const checksum_size = 4
 
 // Returns the journal of a change that was interrupted, if there is one.
-pub fn load(folder: io.Folder) -> Journal? {
+pub fn load(folder: io.Folder) -> Saved? {
   claim if succeeds and result is not none { io.Folder.sync returned _ }
 
-  saved = folder.read(file_name) catch io.Error { reason: :missing, .. } { return none }
-  if saved.size < 4 or saved.load_le32(0) != crc.crc32c(0, saved[4..]) { fail Damaged.journal }
-  journal = bytes.try_decode<Journal>(saved[4..]) else fail Damaged.journal
+  file = folder.open(file_name) catch io.Error { reason: :missing, .. } { return none }
+  var checksum: u32 = 0
+  file.read_with(at: checksum_size, chunk => { checksum = crc.crc32c(checksum, chunk) })
+  if file.read_exact(0, checksum_size)?.le32(0) != checksum { fail Damaged.journal }
+  journal = find_pages(file) else fail Damaged.journal
 
   // Its writer may have been killed before the name was durable.
   folder.sync()
   journal
 }
 
-// Makes the change to `file`. The caller holds the exclusive lock, and has called `recover`.
+// In Stet's format (`stet doc BYTES.binary`), a Journal is its fields' names, twice the number of
+// its pages, each page's number and bytes, and then the old page count.
+const names_size = 5
+const integer_kind: u8 = 0
+const bytes_kind: u8 = 2
+const map_kind: u8 = 3
+const max_head_size = 9
+
+// Returns none unless the file holds a Journal after its checksum. The library only decodes what's
+// all in memory, so this steps over the pages, and has it decode the rest as a Journal that has
+// none.
+fn find_pages(take file: io.File) -> Saved? {
+  names = try file.read_exact(checksum_size, names_size)
+  var at = checksum_size + names_size, places = Map<PageNumber, Int>()
+  for _ in 0..(try read_head(file, edit at, map_kind)) / 2 {
+    number = try PageNumber.of(try read_head(file, edit at, integer_kind))
+    if read_head(file, edit at, bytes_kind) != page_size { return none }
+    places[number] = at
+    at += page_size
+  }
+
+  end_size = file.size() - at
+  if not 0 < end_size <= max_head_size { return none }
+  end = try file.read_exact(at, end_size)
+  rest = try bytes.try_decode<Journal>(concat([names, [map_kind << 5], end]))
+  Saved { file, old_page_count: rest.old_page_count, places }
+}
+
+// Reads the number that a value starts with, and moves `at` past it. It's written as an integer is,
+// but with the value's kind in the top three bits of the first byte.
+fn read_head(file: io.File, edit at: Int, kind: u8) -> u64? {
+  var head = [u8(0); max_head_size], size = 0
+  count = file.read_at(at, edit head)
+  head[0] ^= kind << 5
+  number = try bytes.try_decode_at<u64>(head[..count], edit size)
+  at += size
+  number
+}
+
+// Makes the change to `file`. The caller holds the exclusive lock, and has finished any change
+// that was interrupted.
 pub fn Journal.commit(self, folder: io.Folder, file: io.File) {
   claim before io.File.write_at(_, _, _) { io.Folder.save returned _ }
   claim before io.File.resize(_, _) { io.Folder.save returned _ }
@@ -60,7 +121,11 @@ pub fn Journal.commit(self, folder: io.Folder, file: io.File) {
 
   pages.check_length(file, @old_page_count)  // It may have been cut since it was opened.
   folder.save(file_name, @encode(), mode: mode_for(file))
-  @put_in_place(folder, file) catch io.Error(cause) { fail Unfinished { cause } }
+  {
+    put_in_place(folder, file, @old_page_count, @new_pages.keys(), number => @new_pages[number])
+  } catch io.Error(cause) {
+    fail Unfinished { cause }
+  }
 }
 
 // Returns the journal's mode, before the umask: that of any new file, less what `file` lacks.
@@ -73,36 +138,37 @@ fn mode_for(file: io.File) -> Int {
 }
 
 // Finishes a change that was interrupted. The caller holds the exclusive lock.
-pub fn recover(folder: io.Folder, file: io.File) {
-  claim before io.File.write_at(_, _, _) { io.Folder.sync returned _ }
-  claim before io.File.resize(_, _) { io.Folder.sync returned _ }
-
-  if load(folder) is some(journal) { journal.put_in_place(folder, file) }
+pub fn Saved.recover(self, folder: io.Folder, file: io.File) {
+  put_in_place(folder, file, @old_page_count, @places.keys(), number => @page(number))
 }
 
 fn Journal.encode(self) -> List<u8> {
-  var out = List.filled(4, u8(0))
+  var out = List.filled(checksum_size, u8(0))
   bytes.encode_to(self, edit out)
-  out.store_le32(0, crc.crc32c(0, out[4..]))
+  out.store_le32(0, crc.crc32c(0, out[checksum_size..]))
   out
 }
 
 // This can be repeated any number of times.
-fn Journal.put_in_place(self, folder: io.Folder, file: io.File) {
+fn put_in_place<E>(
+  folder: io.Folder,
+  file: io.File,
+  old_page_count: PageNumber,
+  numbers: [PageNumber],
+  new_page: fn(PageNumber) -> List<u8> fails E,
+) {
   claim before io.Folder.remove(_, _, _) {
     io.File.sync returned _ and io.File.write_at never failed
   }
 
   claim before io.File.write_at(_, _, _) { io.File.sync never called }
 
-  pages.check_length(file, @old_page_count)
+  pages.check_length(file, old_page_count)
 
   // Blocks that were added before a failed sync may never reach the disk, even if they're written
   // again. Cutting them off makes the file system start them afresh.
-  file.resize(Int(@old_page_count) * page_size)
-  for number in @new_pages.keys().sorted() {
-    file.write_at(Int(number) * page_size, @new_pages[number])
-  }
+  file.resize(Int(old_page_count) * page_size)
+  for number in numbers.sorted() { file.write_at(Int(number) * page_size, new_page(number)) }
 
   file.sync()
 

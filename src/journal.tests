@@ -16,6 +16,10 @@ fn make_old_file() {
 fn open_folder() -> io.Folder { io.Folder.open_to_edit("index") }
 fn open_file() -> io.File { io.open_to_write("index/pages", create: false) }
 
+fn recover(folder: io.Folder, file: io.File) {
+  if load(folder) is some(saved) { saved.recover(folder, file) }
+}
+
 fn commit_change() {
   new_pages = Map.of_pairs([(PageNumber(2), page_of(4)), (PageNumber(1), page_of(3))])
   Journal { old_page_count: 2, new_pages }.commit(open_folder(), open_file())
@@ -66,6 +70,63 @@ test "a journal that's cut short is reported" {
   saved = Journal { old_page_count: 1, new_pages: Map() }.encode()
   io.save("index/journal", saved[..each(0, 3, 4, saved.size - 1)])
   expect load(open_folder()) fails Damaged.journal
+}
+
+type Fills = Map<PageNumber, u8> where it.size <= 30
+
+test "a journal reads back as it was saved" (old_page_count: PageNumber, fills: Fills) {
+  make_old_file()
+  new_pages = Map.of(fills.keys(), number => (number, page_of(fills[number])))
+  io.save("index/journal", Journal { old_page_count, new_pages }.encode())
+  expect load(open_folder()) is some(saved)
+    and saved.old_page_count == old_page_count
+    and saved.all_pages() == new_pages
+}
+
+fn save_with_checksum(body: [u8]) {
+  io.save("index/journal", concat([crc.crc32c(0, body).le_bytes(), body]))
+}
+
+// This is how every release has written the change in `commit_change`.
+const saved_change = concat([
+  [0x82, 0x57, 0x56, 0x5b, 0xcd, 0x64, 2, 0x59, 0, 0x10],
+  page_of(4),
+  [1, 0x59, 0, 0x10],
+  page_of(3),
+  [2],
+])
+
+test "a journal that an earlier release left is finished" {
+  make_old_file()
+  save_with_checksum(saved_change)
+  recover(open_folder(), open_file())
+  expect io.read("index/pages") == new_file and io.list_names("index") == ["pages"]
+}
+
+test "a journal that's malformed is reported before any page is written, whatever its checksum" {
+  make_old_file()
+  last = saved_change.size - 1
+  var body = copy saved_change
+  match each(0..3) {
+    0 => body.truncate(each(0, 5, 6, 8, 4106, last - 1, last))
+    1 => body.push(0)
+    else => body[each(0, 1, 4, 5, 6, 7, 9, 4106, 4107, last)] ^= 0x20
+  }
+
+  save_with_checksum(body)
+  expect recover(open_folder(), open_file()) fails Damaged.journal
+  expect io.read("index/pages") == old_file
+}
+
+test "damage late in a long journal is reported before any page is written" {
+  make_old_file()
+  new_pages = Map.of_pairs(List.filled_by(300, i => (PageNumber(i), page_of(5))))
+  var saved = Journal { old_page_count: 2, new_pages }.encode()
+  saved[saved.size - 2] ^= 1
+  io.save("index/journal", saved)
+
+  expect recover(open_folder(), open_file()) fails Damaged.journal
+  expect io.read("index/pages") == old_file
 }
 
 test "a journal that can't be read isn't taken to be missing" {

@@ -17,15 +17,15 @@ import ./records { Record }
 import ./tags { Tag }
 
 // Pages are only ever overwritten or cut off through the journal.
-claim never uses io.File.resize except [journal.Journal.commit, journal.recover]
-claim never uses io.File.write_at except [journal.Journal.commit, journal.recover]
+claim never uses io.File.resize except [journal.Journal.commit, journal.Saved.recover]
+claim never uses io.File.write_at except [journal.Journal.commit, journal.Saved.recover]
 
 // A file is never padded, which would make one that's cut short look whole.
 claim before io.File.resize(_, size) { last io.File.size returned found and found >= size }
 
 // Nothing else saves or removes a file, except to make a new index.
 claim never uses io.Folder.save except [journal.Journal.commit, pager.create]
-claim never uses io.Folder.remove except [journal.Journal.commit, journal.recover]
+claim never uses io.Folder.remove except [journal.Journal.commit, journal.Saved.recover]
 
 // Files are only reached through an open folder, and never by a path, which may have come to name
 // another index. None is read whole, since it may be larger than the memory that's left.
@@ -41,7 +41,9 @@ claim never uses files except [
   io.Folder.sync,
   io.File.lock,
   io.File.size,
+  io.File.read_at,
   io.File.read_exact,
+  io.File.read_with,
   io.File.write_at,
   io.File.resize,
   io.File.sync,

@@ -137,14 +137,15 @@ fn last_version_of(file: io.File) -> Version? {
 
 // Whether the journal is that of the file's last commit or of its next. An older one would undo the
 // commits that came after it.
-fn is_journal_of(file: io.File, unfinished: Journal) -> Bool {
+fn is_journal_of(file: io.File, unfinished: journal.Saved) -> Bool {
   if not is_within(file, unfinished.new_page_count()) { return false }
 
   // A commit that's cut off can tear the first two pages, and then only its journal can mend them.
   in_file = last_version_of(file) else return true
 
   // In the first layout, a journal needn't have a header.
-  in_journal = version_in(unfinished.new_pages.get(header_page) else []) else 0
+  in_journal =
+    version_in(if unfinished.has(header_page) { unfinished.page(header_page) } else { [] }) else 0
   in_journal == in_file or in_journal == in_file +% 1
 }
 
@@ -163,15 +164,19 @@ fn open_in(take folder: io.Folder, access: Access) -> Pager {
       })
   }
 
+  // A journal's name is durable before any page is overwritten from it.
+  claim before io.File.write_at(_, _, _) { io.Folder.sync returned _ }
+  claim before io.File.resize(_, _) { io.Folder.sync returned _ }
+
   file = open_locked(folder, access) catch io.Error { reason: :missing, .. } { fail NoIndex {} }
   var new_pages = Map<PageNumber, List<u8>>(), old_page_count: PageNumber? = none
   if journal.load(folder) is some(unfinished) {
     if not is_journal_of(file, unfinished) { fail Damaged.journal }
     match access {
-      :change => journal.recover(folder, file)
+      :change => unfinished.recover(folder, file)
       :search => {
         old_page_count = unfinished.old_page_count
-        new_pages = unfinished.new_pages
+        new_pages = unfinished.all_pages()
       }
     }
   }
