@@ -1125,6 +1125,27 @@ test "a change that's waiting goes before the searches that come after it" with 
   })
 }
 
+// This stands for a long change, until it's dropped.
+fn hold_index() -> io.File {
+  file = io.open_to_write("idx/pages")
+  file.lock()
+  file
+}
+
+test "changes that have waited for long aren't overtaken by one that has just come" with scenarios {
+  with_index(() => {
+    busy = hold_index()
+    adds = List.filled_by(6, record => start_command("idx add a {record}"))
+    expect adds[0].wait_for_exit(5s) is none
+    remove = start_command("idx remove a 0 1 2 3 4 5")
+    expect remove.wait_for_exit(10ms) is none
+
+    _ = take busy
+    for command in adds + [remove] { expect command.wait_for_exit(1s) == 0 }
+    expect output_of("find a") == ""
+  })
+}
+
 // Otherwise a slow one could empty an index that another had made and filled meanwhile.
 test "init waits until it has the folder to itself" with scenarios {
   scenarios.run(main, autostart: false, () => {
