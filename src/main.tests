@@ -1146,6 +1146,60 @@ test "changes that have waited for long aren't overtaken by one that has just co
   })
 }
 
+type Errand = change | search | check | drain | init
+
+// Even a short gap lets a command read its input, and start to wait.
+table Gap | time: Duration {
+  short   | 50ms
+  long    | 3s
+}
+
+// A command that finds the index busy, and how long it is until the next one comes.
+data Arrival { errand: Errand, gap: Gap, is_killed: Bool }
+type Arrivals = List<Arrival> where 5 <= it.size <= 10
+
+// A change adds its number to "seen", and makes it the only record of "last".
+fn Errand.start(self, number: Int) -> scenarios.HostProcess {
+  match self {
+    :change => {
+      removals = List.filled_by(10, other => "-{other} last\n").join("")
+      start_command("idx batch", piped_input: "{removals}+{number} last\n+{number} seen\n".bytes)
+    }
+    :search => start_command("idx find seen")
+    :check | :drain | :init => start_command("idx {@name}")
+  }
+}
+
+test "commands take their turns as they came, and one that's killed holds nobody up" (
+  arrivals: Arrivals,
+) with scenarios {
+  set_time_limit(120s)
+  with_index(() => {
+    busy = hold_index()
+    var commands = List<scenarios.HostProcess>()
+    for number, arrival in arrivals {
+      commands.push(arrival.errand.start(number))
+      expect commands[number].wait_for_exit(arrival.gap.time) is none
+    }
+
+    for number, arrival in arrivals {
+      if arrival.is_killed { commands[number].signal(:kill) }
+    }
+
+    _ = take busy
+    var seen = List<Int>()
+    for number, arrival in arrivals {
+      expect commands[number].wait_for_exit(1s) == if arrival.is_killed { 137 } else { 0 }
+      if arrival.is_killed { continue }
+      if arrival.errand is :change { seen.push(number) }
+      if arrival.errand is :search { expect commands[number].stdout() == text_of(seen) }
+    }
+
+    expect output_of("find seen") == text_of(seen)
+    expect output_of("find last") == text_of(seen.last_items(1))
+  })
+}
+
 // Otherwise a slow one could empty an index that another had made and filled meanwhile.
 test "init waits until it has the folder to itself" with scenarios {
   scenarios.run(main, autostart: false, () => {

@@ -1,0 +1,40 @@
+#!/usr/bin/env python3
+"""Keeps an index busy with the built program, $PROGRAM, and sees that nobody is left behind."""
+import os
+import subprocess
+import time
+from concurrent.futures import ThreadPoolExecutor
+
+COMMAND = [os.environ["PROGRAM"], "idx"]
+SECONDS = 8
+SEARCH = "find all --or odd all odd --count".split()
+WORKERS = [["add", "new", str(n)] for n in range(12)] + [SEARCH] * 3
+
+# A command can be passed while it starts or exits, when it isn't waiting, so this only counts those
+# that came this much later and ended this much sooner.
+MARGIN = 0.5
+
+
+def repeat(arguments, end):
+    """Runs the command again and again, and returns when each run began and ended."""
+    runs = []
+    while (began := time.monotonic()) < end:
+        subprocess.run(COMMAND + arguments, stdout=subprocess.DEVNULL, check=True)
+        runs.append((began, time.monotonic(), arguments[0]))
+    return runs
+
+
+subprocess.run(COMMAND + ["init"], check=True)
+for tag, step in [("all", 1), ("odd", 2)]:
+    subprocess.run(f'seq 1 {step} 20000000 | "$PROGRAM" idx add {tag} -', shell=True, check=True)
+
+end = time.monotonic() + SECONDS
+with ThreadPoolExecutor(len(WORKERS)) as pool:
+    runs = sum(pool.map(lambda arguments: repeat(arguments, end), WORKERS), [])
+
+for began, ended, name in runs:
+    if ended - began > 2 * MARGIN:
+        passed_by = sum(began + MARGIN < b and e < ended - MARGIN for b, e, _ in runs)
+        assert passed_by <= len(WORKERS), f"{name} took {ended - began:.1f} s, passed by {passed_by}"
+
+print(f"the slowest of {len(runs)} commands took {max(e - b for b, e, _ in runs):.2f} s")
