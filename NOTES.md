@@ -35,7 +35,8 @@ None.
    a failing disk is made completely or not at all.
 4. A list's form follows its size, and adding and removing one record doesn't keep flipping it.
 5. The pending area stays small, however many changes are made.
-6. Commands that run at the same time act as if one ran after the other.
+6. Commands that run at the same time act as if one ran after the other. Later ones can't keep a
+   waiting one out, and one that's killed holds nobody up.
 7. A damaged file is reported, and never gives a wrong answer.
 8. No command succeeds on a file that damage has cut short, or alters it. A kill, a power cut or a
    failing disk never makes a sound index count as cut short.
@@ -76,8 +77,8 @@ None.
   later `chmod` of `pages` doesn't reach a journal, or the hidden draft of one, that a kill has
   left. The next change removes those.
 - If `pages` has no read or write bit at all, a change fails with exit code 1, even for root.
-- Searches run side by side. A change that's next in line keeps later searches waiting until it's
-  done.
+- An `init` that finds an index waits as a search does. One that makes the index doesn't join the
+  line, and only waits for another that's making it.
 - To replace an index that's in use, rename its whole folder. A command that's under way stays with
   the old one. The folder may be a symbolic link, but the files in it may not.
 - An index from before pages had versions (`tagindex 1`) is read as it is. After its first change,

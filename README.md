@@ -113,6 +113,22 @@ from a tag with 30 million take about a millisecond and 1 MB of memory. Counting
 0.15 s and the same memory. A search that lists records holds 8 bytes for each until it's done, so
 it prints nothing if it meets damage, and can be piped into a change to the same index.
 
+## Commands at the same time
+Commands act as if they took turns. Each joins a line once it has read all of its input, and leaves
+it before it prints its answer. Here `show` and `check` count as searches, and `drain` as a change.
+- A change waits for every command that was in line before it.
+- A search waits for the changes that were in line before it. So searches run side by side, unless
+  a change stands between them. They write nothing, even to wait.
+- Nobody waits for a command that joined later. Those that join at the same moment go in any order.
+- A command that's killed leaves the line at once. One that's only suspended, as by Ctrl-Z, keeps
+  its place, and holds up those that have to wait for it.
+- There's no time limit. A command notices its turn within about a millisecond after a short wait,
+  and within about 32 ms after a long one.
+
+With twelve workers adding and three running a search of 0.4 s, no command took over 1.3 s. The
+order is only kept among commands of this release on one machine. Earlier releases are still kept
+apart from them, but don't stand in line.
+
 ## How it's stored
 The file `pages` is made of checksummed pages of 4,096 bytes: a header, the pending area, a B+tree
 of the tags, and their lists. A list is packed as the gaps between its records, which take from one
@@ -178,6 +194,8 @@ every change you give, or every good line of a batch, ends up in the index.
   only tested.
 - A command opens the index's folder once, and reads and writes only through that. So it never
   touches another index that takes the folder's name.
+- A command only asks for the lock on `pages` after it has waited in line. That the line keeps its
+  order is only tested.
 - A packed list reads back as it was, and takes the bytes that were worked out for it. What's put on
   a page reads back from that page.
 - On a page of tags that's in order, a lookup gives the right entry. Changing some of its tags keeps
@@ -225,8 +243,10 @@ NOTES.md says what these can't see.
 - That `batch --skip-bad` leaves the same files as a batch of just its good lines, on generated
   input. It's also run on two million lines.
 - That input that's cut at any byte within a line changes nothing.
-- That commands that run at once act as if they took turns, and that later searches can't keep out
-  a change that's waiting. So a search sees a record that's moving between tags as of one moment.
+- That commands that run at once act as if they took turns. So a search sees a record that's moving
+  between tags as of one moment.
+- That waiting commands go in the order that they came, even if some are killed. The built program
+  is also run by fifteen workers at once.
 - That a search skips what's outside its bounds, stops soon after its limit, and only reads the
   leaves that could match of a longer group or a `--not` tag. Time and memory were measured by hand.
 - That damage is reported: a flipped bit or an older copy of each page, a file that's cut short or

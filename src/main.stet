@@ -15,6 +15,7 @@ import ./pages { Damaged }
 import ./queries { Term }
 import ./records { Record }
 import ./tags { Tag }
+import ./turns
 
 // Pages are only ever overwritten or cut off through the journal.
 claim never uses io.File.resize except [journal.Journal.commit, journal.Saved.recover]
@@ -26,6 +27,9 @@ claim before io.File.resize(_, size) { last io.File.size returned found and foun
 // Nothing else saves or removes a file, except to make a new index.
 claim never uses io.Folder.save except [journal.Journal.commit, pager.create]
 claim never uses io.Folder.remove except [journal.Journal.commit, journal.Saved.recover]
+
+// No command asks for the index's lock out of turn.
+claim before io.File.lock(_, _, _) { turns.wait returned _ }
 
 // Files are only reached through an open folder, and never by a path, which may have come to name
 // another index. None is read whole, since it may be larger than the memory that's left.
@@ -48,6 +52,8 @@ claim never uses files except [
   io.File.resize,
   io.File.sync,
   file_details.metadata_of,
+  system.Disk.lock,
+  system.Disk.is_locked,
 ]
 
 // Keeps an index of which records have which tags, in the folder INDEX.

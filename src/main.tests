@@ -1200,6 +1200,22 @@ test "commands take their turns as they came, and one that's killed holds nobody
   })
 }
 
+test "a search in line doesn't wait for the searches that are ahead of it" with scenarios {
+  with_index(() => {
+    change_under_way = pager.open("idx", :change)
+    slow = start_command("idx find a")
+    expect slow.wait_for_exit(1s) is none
+    slow.signal(:stop)
+    search = start_command("idx find a")
+    expect search.wait_for_exit(1s) is none
+
+    _ = take change_under_way
+    expect search.wait_for_exit(1s) == 0 and slow.exit_code() is none
+    slow.signal(:cont)
+    expect slow.wait_for_exit(1s) == 0
+  })
+}
+
 // Otherwise a slow one could empty an index that another had made and filled meanwhile.
 test "init waits until it has the folder to itself" with scenarios {
   scenarios.run(main, autostart: false, () => {

@@ -11,6 +11,7 @@ part ledger
 import io
 import ./journal { Journal }
 import ./pages { Damaged, Kind, PageNumber, Version, page_size }
+import ./turns { Access }
 
 const file_name = "pages"
 const header_page: PageNumber = 0
@@ -32,8 +33,6 @@ data Header {
   ledger: Ledger = Ledger {},
 }
 
-pub type Access = search | change
-
 pub data NoIndex {}
 
 pub NoIndex is Shown {
@@ -41,7 +40,8 @@ pub NoIndex is Shown {
 }
 
 pub type Pager {
-  folder: io.Folder,  // This is still the same folder, if its name has gone to another.
+  // This is still the same folder, if its name has gone to another. It keeps our place in line.
+  folder: io.Folder,
   file: io.File,
   access: Access,
   saved_header: Header,
@@ -83,18 +83,23 @@ fn decode_header(payload: [u8]) -> Header? {
 pub fn create(path: Path) {
   io.make_folders(path)
   folder = io.Folder.open_to_edit(path)
-  turn = folder.lock()
-  if folder.exists(file_name) {
-    folder.sync()  // Its maker may have been killed before the name was durable.
-    _ = take turn
-    _ = open_in(folder, :search)
-  } else {
-    // A journal that has lost its pages would be applied to the new ones.
-    if folder.exists(journal.file_name) { fail Damaged.journal }
+  if not folder.exists(file_name) and create_first(folder) { return }
 
-    // Each index counts from a version of its own, so that another's pages and journals don't pass.
-    folder.save(file_name, empty_file(Version(Random.below(1 << 32))))
-  }
+  folder.sync()  // Its maker may have been killed before the name was durable.
+  _ = open_in(folder, :search)
+}
+
+// Returns false if another command made the index first.
+fn create_first(folder: io.Folder) -> Bool {
+  _alone = folder.lock()
+  if folder.exists(file_name) { return false }
+
+  // A journal that has lost its pages would be applied to the new ones.
+  if folder.exists(journal.file_name) { fail Damaged.journal }
+
+  // Each index counts from a version of its own, so that another's pages and journals don't pass.
+  folder.save(file_name, empty_file(Version(Random.below(1 << 32))))
+  true
 }
 
 pub fn empty_file(version: Version) -> List<u8> {
@@ -102,10 +107,9 @@ pub fn empty_file(version: Version) -> List<u8> {
     + pages.seal(pending_page, version, :pending, [])
 }
 
-// Searches share the file's lock, and a change has it alone. Everyone waits for it while holding
-// the folder's, so that a stream of searches can't keep a change out.
+// Searches share the file's lock, and a change has it alone.
 fn open_locked(folder: io.Folder, access: Access) -> io.File {
-  _turn = folder.lock()
+  turns.wait(folder, access)
   file = match access {
     :search => folder.open(file_name)
     :change => folder.open_to_write(file_name, create: false)
