@@ -1216,6 +1216,18 @@ test "a search in line doesn't wait for the searches that are ahead of it" with 
   })
 }
 
+test "a batch that has to wait has only its reports on standard error" with scenarios {
+  with_index(() => {
+    busy = hold_index()
+    batch = start_command("idx batch --skip-bad", piped_input: "+1 a\nbad\n".bytes)
+    expect batch.wait_for_exit(15s) is none
+
+    _ = take busy
+    expect batch.wait_for_exit(1s) == 0 and batch.stdout() == "skipped 1\n"
+    expect batch.stderr() == "tagindex: line 2: {bad_change}\n"
+  })
+}
+
 // Otherwise a slow one could empty an index that another had made and filled meanwhile.
 test "init waits until it has the folder to itself" with scenarios {
   scenarios.run(main, autostart: false, () => {
