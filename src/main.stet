@@ -28,6 +28,12 @@ claim before io.File.resize(_, size) { last io.File.size returned found and foun
 claim never uses io.Folder.save except [journal.Journal.commit, pager.create]
 claim never uses io.Folder.remove except [journal.Journal.commit, journal.Saved.recover]
 
+// Standard error only gets a command's failure and its skipped lines. The library's locks write
+// there too, but only in a wait that has no end.
+claim never uses Log except [io.report, cli.report, report_skipped, io.File.lock, io.Folder.lock]
+claim before io.File.lock(_, wait, _) { wait < forever }
+claim before io.Folder.lock(_, wait, _) { wait < forever }
+
 // No command asks for the index's lock out of turn.
 claim before io.File.lock(_, _, _) { turns.wait returned _ }
 

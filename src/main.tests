@@ -1228,6 +1228,32 @@ test "a batch that has to wait has only its reports on standard error" with scen
   })
 }
 
+type Obstacle = line | file | folder
+
+test "every command waits in silence, however long and for whatever" with scenarios {
+  set_time_limit(120s)
+  obstacle = each(Obstacle.all)
+  scenarios.run(main, autostart: false, () => {
+    io.make_folders("idx")
+    if obstacle is not :folder { change("init") }
+    busy = (
+      if obstacle is :line { some(pager.open("idx", :change)) } else { none },
+      if obstacle is :file { some(hold_index()) } else { none },
+      if obstacle is :folder { some(io.lock("idx/")) } else { none },
+    )
+
+    names = if obstacle is :folder { every_command[..1] } else { every_command[..] }
+    commands = names.map(name => start_command("idx {name}", piped_input: "".bytes))
+    expect commands[0].wait_for_exit(3m) is none
+    expect commands.all(command => command.exit_code() is none)
+
+    _ = take busy
+    for command in commands {
+      expect command.wait_for_exit(1s) == 0 and command.stderr() == ""
+    }
+  })
+}
+
 // Otherwise a slow one could empty an index that another had made and filled meanwhile.
 test "init waits until it has the folder to itself" with scenarios {
   scenarios.run(main, autostart: false, () => {
