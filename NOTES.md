@@ -49,6 +49,8 @@ None.
 14. A change that fitted in memory can be finished in that memory after a kill, give or take a few
     MB. That includes a journal that an earlier release left.
 15. A damaged journal is reported before any page is overwritten.
+16. A command waits in silence. When `batch --skip-bad` succeeds, its standard error holds only its
+    reports.
 
 ## Other rules
 - Tags are compared byte for byte, so case and spaces matter. `show` lists them in that order.

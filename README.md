@@ -60,9 +60,10 @@ skipped, and exits with 0, even if that was all of them. Empty lines don't count
     tagindex: line 2: a record is a whole number from 0 to 18446744073709551615
     tagindex: line 5: expected +RECORD TAG or -RECORD TAG
 
-If the command fails, it prints no count, and its message comes after the reports. It fails, and
-changes nothing, if a report can't be written or if the last line has no newline. That line is never
-skipped, since the input may have been cut short. If you know that it's whole, add the newline.
+If the command succeeds, its standard error holds only those reports. If it fails, it prints no
+count, and its message comes after them. It fails, and changes nothing, if a report can't be written
+or if the last line has no newline. That line is never skipped, since the input may have been cut
+short. If you know that it's whole, add the newline.
 
 ## Searching
 This asks for the highest 50 records that are (cat or dog) and (2025 or 2026) and not hidden:
@@ -122,8 +123,8 @@ it before it prints its answer. Here `show` and `check` count as searches, and `
 - Nobody waits for a command that joined later. Those that join at the same moment go in any order.
 - A command that's killed leaves the line at once. One that's only suspended, as by Ctrl-Z, keeps
   its place, and holds up those that have to wait for it.
-- There's no time limit. A command notices its turn within about a millisecond after a short wait,
-  and within about 32 ms after a long one.
+- A command waits in silence, however long it takes. It notices its turn within a few milliseconds
+  after a short wait, and within about 32 ms after a long one.
 
 With twelve workers adding and three running a search of 0.4 s, no command took over 1.3 s. The
 order is only kept among commands of this release on one machine. Earlier releases are still kept
@@ -186,6 +187,8 @@ every change you give, or every good line of a batch, ends up in the index.
   once a report has been written for each.
 - `batch --skip-bad` only prints its count after the change is made. If it succeeds, its standard
   output is just `skipped` and the number of those reports.
+- Only those reports, the message of a failure and the library's locks can write to standard error,
+  and no lock is asked to wait without end. That a lock is silent otherwise is only tested.
 - Which lines are bad, and what the reports say, are only tested.
 
 **Files**

@@ -91,7 +91,7 @@ pub fn create(path: Path) {
 
 // Returns false if another command made the index first.
 fn create_first(folder: io.Folder) -> Bool {
-  _alone = folder.lock()
+  _alone = in_silence(wait => folder.lock(wait))
   if folder.exists(file_name) { return false }
 
   // A journal that has lost its pages would be applied to the new ones.
@@ -115,8 +115,16 @@ fn open_locked(folder: io.Folder, access: Access) -> io.File {
     :change => folder.open_to_write(file_name, create: false)
   }
 
-  file.lock(shared: access is :search)
+  in_silence(wait => file.lock(wait, shared: access is :search))
   file
+}
+
+// Waits for a lock, however long that takes. Given a wait with no end, the library would print
+// advice to end the other command.
+fn in_silence<T: Owned>(lock: fn(Duration) -> T fails io.Error) -> T {
+  loop {
+    return lock(1m) catch io.Error { reason: :busy, .. } { continue }
+  }
 }
 
 fn is_within(file: io.File, page_count: PageNumber) -> Bool {
