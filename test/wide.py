@@ -22,7 +22,7 @@ def add(tags):
 
 def find(terms):
     """Returns what the search prints, and the processor time that it takes."""
-    search = subprocess.Popen(COMMAND + ["find"] + terms, stdout=subprocess.PIPE, text=True)
+    search = subprocess.Popen(COMMAND + ["find"] + terms, stdout=subprocess.PIPE)
     output = search.stdout.read()
     _, status, usage = os.wait4(search.pid, 0)
     assert status == 0
@@ -41,7 +41,20 @@ subprocess.run(COMMAND + ["init"], check=True)
 for tags in [["all"], FEW, MANY]:
     add(tags)
 
-for search in [any_of, lambda tags: ["all"] + none_of(tags)]:
-    (expected, few), (output, many) = (find(search(tags) + ["--count"]) for tags in [FEW, MANY])
-    assert output == expected
-    assert many <= 5 * few + 1, f"it took {many:.1f} s with many tags, and {few:.1f} s with few"
+# Each of these has the same answer with either set of tags.
+SEARCHES = {
+    "a group that leads": any_of,
+    "a group that follows": lambda tags: [FEW[0]] + any_of(tags),
+    "--not": lambda tags: ["all"] + none_of(tags[::2]),
+    "a group and --not": lambda tags: any_of(tags) + none_of(tags[1::2]),
+}
+
+failures = []
+for name, search in SEARCHES.items():
+    for options in ["", "--reverse", "--count", "--count --reverse", "--limit 50"]:
+        (expected, few), (output, many) = (find(search(t) + options.split()) for t in [FEW, MANY])
+        assert output == expected, f"{name} {options} gave another answer with many tags"
+        if many > 5 * few + 1:
+            failures.append(f"{name} {options}: {many:.1f} s with many tags, {few:.1f} s with few")
+
+assert not failures, "\n".join(failures)
