@@ -29,7 +29,8 @@ None.
 
 ## Rules that must always hold
 1. A search gives exactly the matching records, in order, each once, as of one moment. A record
-   matches if it's within the bounds, has a tag of every group, and has no `--not` tag.
+   matches if it's within the bounds, has a tag of every group, and has no `--not` tag. That holds
+   however many tags it has.
 2. Neither a drain, a kill nor a list's form changes what a search gives.
 3. A change that was reported as done is never lost. One that's cut off by a kill, a power cut or
    a failing disk is made completely or not at all.
@@ -51,6 +52,7 @@ None.
 15. A damaged journal is reported before any page is overwritten.
 16. A command waits in silence. When `batch --skip-bad` succeeds, its standard error holds only its
     reports.
+17. A search's time follows the records and the tags that it reads, and not their product.
 
 ## Other rules
 - Tags are compared byte for byte, so case and spaces matter. `show` lists them in that order.
@@ -86,7 +88,8 @@ None.
 - An index from before pages had versions (`tagindex 1`) is read as it is. After its first change,
   the program that made it reports it as damaged.
 - A change holds its input and its new pages in memory. A search holds one leaf of each tag's list,
-  and, unless it's a count, the records that it will print.
+  about 2 KB more for each tag of a group that has over 64, and, unless it's a count, the records
+  that it will print. A tag that's in several groups is read for each.
 - A file that's longer or shorter than its header says counts as damaged, for every command.
 - Beside a journal, a file may lack any part of the pages that the journal's change adds, since the
   change may have been interrupted there. One that's shorter than it was before that change is cut

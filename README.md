@@ -114,6 +114,10 @@ from a tag with 30 million take about a millisecond and 1 MB of memory. Counting
 0.15 s and the same memory. A search that lists records holds 8 bytes for each until it's done, so
 it prints nothing if it meets damage, and can be piped into a change to the same index.
 
+A search may have thousands of tags. Its time follows the records and the tags that it reads, and
+not their product. On 50 million records, an `--or` or a `--not` of 15,000 tags takes about 4 s and
+240 MB to count.
+
 ## Commands at the same time
 Commands act as if they took turns. Each joins a line once it has read all of its input, and leaves
 it before it prints its answer. Here `show` and `check` count as searches, and `drain` as a change.
@@ -252,6 +256,7 @@ NOTES.md says what these can't see.
   is also run by fifteen workers at once.
 - That a search skips what's outside its bounds, stops soon after its limit, and only reads the
   leaves that could match of a longer group or a `--not` tag. Time and memory were measured by hand.
+- That a search with 8,000 tags takes little longer than one of the same records with 20.
 - That damage is reported: a flipped bit or an older copy of each page, a file that's cut short or
   partly restored, an older journal, a page or a journal from another index, and sound pages that
   form a misordered tree or a looping free list.

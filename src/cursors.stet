@@ -1,5 +1,9 @@
 // A search's place in the lists of its tags. It only holds one leaf of each. Apart from what a
 // Reader is asked and gives, every number here is an image in the search's order.
+//
+// A group goes through all of its cursors wherever one of their leaves ends. So a wide group is
+// made of bundles, which each stand in for many cursors, and keep a leaf of their merged records.
+// The end of a leaf then only disturbs the bundles that it's in.
 import ./deltas { Delta }
 import ./leaves { Leaf, Reader }
 import ./lists { Stored }
@@ -26,20 +30,37 @@ pub spec fn reads_agree(subject: Subject) -> Bool {
   }
 }
 
-// One tag's records, with its pending changes counted.
-pub type Cursor { reader: Reader, order: Order, delta: Delta, leaf: Leaf }
+// No group has more cursors than this.
+const max_width = 64
+
+// A bundle merges no more of a cursor's leaf at a time, so that it takes little memory, and does
+// little work beyond a search's limit.
+const max_share = 256
+
+type Source = list(Reader) | bundle(Group)
+
+spec fn Source.has(self, subject: Subject) -> Bool {
+  match self {
+    :list(reader) => subject.holders.has(reader.list)
+    :bundle(group) => group.has(subject)
+  }
+}
+
+// One tag's records, with its pending changes counted, or else a bundle's.
+pub type Cursor { source: Source, order: Order, delta: Delta, leaf: Leaf }
 
 // The same goes for the leaf that the cursor holds.
 pub spec fn Cursor.agrees(self, subject: Subject) -> Bool {
   @order == subject.order
+    and (if @source is :bundle(group) { group.agrees(subject) })
     and rises(@leaf.records)
     and if @leaf.span.has(subject.image()) {
-      @leaf.records.has(subject.image()) == subject.holders.has(@reader.list)
+      @leaf.records.has(subject.image()) == @source.has(subject)
     }
 }
 
 pub spec fn Cursor.has(self, subject: Subject) -> Bool {
-  @delta.leaves_tagged(subject.image(), subject.holders.has(@reader.list))
+  @delta.leaves_tagged(subject.image(), @source.has(subject))
 }
 
 const no_leaf = Leaf { span: no_numbers, records: [] }
@@ -54,7 +75,7 @@ pub fn Cursor.new(take list: Stored, delta: Delta, order: Order) -> Cursor {
   }
 
   Cursor {
-    reader: Reader(list),
+    source: :list(Reader(list)),
     order,
     delta: Delta.new(order.image_of_list(delta.added), order.image_of_list(delta.removed)),
     leaf: no_leaf,
@@ -70,10 +91,25 @@ fn Cursor.move_to(edit self, file: Pager, start: Record) {
   }
 
   if @leaf.span.has(start) { return }
-  leaf = @reader.leaf_at(file, @order.image(start))
-  @leaf = Leaf {
-    span: @order.image_of_span(leaf.span),
-    records: @order.image_of_list(leaf.records),
+  match edit @source {
+    :list(reader) => {
+      leaf = reader.leaf_at(file, @order.image(start))
+      @leaf = Leaf {
+        span: @order.image_of_span(leaf.span),
+        records: @order.image_of_list(leaf.records),
+      }
+    }
+    :bundle(group) => {
+      span = group.shorten(group.move_to(file, start))
+      @leaf = Leaf { span, records: group.records_in(span) }
+    }
+  }
+}
+
+fn Cursor.stored_count(self) -> Int {
+  match @source {
+    :list(reader) => reader.list.count()
+    :bundle(group) => group.stored_count()
   }
 }
 
@@ -116,10 +152,43 @@ pub spec fn Group.covers(self, span: Span) -> Bool {
   }
 }
 
-pub fn Group.new(take cursors: List<Cursor>) -> Group { Group { cursors } }
+pub fn Group.new(take cursors: List<Cursor>, order: Order) -> Group {
+  claim every subject: Subject {
+    if subject.order == order { result.follows(Group { cursors: old cursors }, subject) }
+  }
+
+  if cursors.size <= max_width { Group { cursors } } else { Group(bundled(cursors, order), order) }
+}
+
+// Returns a bundle for each `max_width` of the cursors.
+fn bundled(take cursors: List<Cursor>, order: Order) -> List<Cursor> {
+  claim every subject: Subject {
+    if subject.order == order {
+      Group { cursors: result }.follows(Group { cursors: old cursors }, subject)
+    }
+  }
+
+  var bundles = List<Cursor>()
+  while not cursors.is_empty() {
+    invariant every subject: Subject {
+      if subject.order == order and (every cursor in old cursors { cursor.agrees(subject) }) {
+        (every cursor in cursors { cursor.agrees(subject) })
+          and (every bundle in bundles { bundle.agrees(subject) })
+          and (any cursor in old cursors { cursor.has(subject) })
+            == ((any cursor in cursors { cursor.has(subject) })
+              or any bundle in bundles { bundle.has(subject) })
+      }
+    }
+
+    group = Group { cursors: cursors.split_off(max(cursors.size - max_width, 0)) }
+    bundles.push(Cursor { source: :bundle(group), order, delta: Delta.new([], []), leaf: no_leaf })
+  }
+
+  bundles
+}
 
 // This is about how many records the group has. It's only used to plan a search.
-pub fn Group.stored_count(self) -> Int { @cursors.sum(cursor => Int(cursor.reader.list.count())) }
+pub fn Group.stored_count(self) -> Int { @cursors.sum(cursor => cursor.stored_count()) }
 
 // Reads the leaves at `start`, and returns the span from there that all of them cover.
 pub fn Group.move_to(edit self, file: Pager, start: Record) -> Span {
@@ -137,11 +206,28 @@ pub fn Group.move_to(edit self, file: Pager, start: Record) -> Span {
   Span { low: start, high }
 }
 
+// Returns the first part of the span, in which no leaf has over `max_share` records.
+fn Group.shorten(self, span: Span) -> Span {
+  claim result.low == span.low and result.high <= span.high
+  claim if span.low <= span.high { result.low <= result.high }
+
+  var high = span.high
+  for cursor in @cursors {
+    excess = within(cursor.leaf.records, span).get(max_share) else continue
+    if span.low < excess <= high { high = excess - 1 }
+  }
+
+  Span { low: span.low, high }
+}
+
 // Frees the leaves. They're read again if they're needed.
 pub fn Group.drop_leaves(edit self) {
   claim every subject: Subject { @follows(old self, subject) }
 
-  for edit cursor in @cursors { cursor.leaf = no_leaf }
+  for edit cursor in @cursors {
+    cursor.leaf = no_leaf
+    if edit cursor.source is :bundle(group) { group.drop_leaves() }
+  }
 }
 
 pub fn Group.end_of_gap(self, start: Record) -> Record {

@@ -226,3 +226,67 @@ test "the pages of any search join up into its whole answer" (
     expect find("index", Query { ..query, only_counts: true }).count == u64(whole.size)
   }
 }
+
+// How many tags join a group's colors. These are on each side of where it needs bundles, and
+// bundles of those.
+table Width | count: Int {
+  few       | 0
+  dozens    | 62
+  more      | 64
+  hundreds  | 300
+  thousands | 4100
+}
+
+// These tags sort among the colors, and their records are among the colors' too.
+fn minor_tag(number: Int) -> Tag { "{["a", "c", "grb", "h"][number % 4]}{number}" }
+
+fn minor_records(number: Int) -> List<Record> {
+  [Record(3 * number), Record.max_value() - Record(2 * number)]
+}
+
+fn minor_changes() -> Map<Tag, Delta> {
+  Map.of_pairs(List.filled_by(4200, n => (minor_tag(n), Delta.new(minor_records(n), []))))
+}
+
+// Adds minor tags to a group. The model gets a single tag that has all of their records.
+fn Model.widen(edit self, edit wide: List<Tag>, edit narrow: List<Tag>, first: Int, width: Width) {
+  var records = Set<Record>()
+  for number in first..first + width.count {
+    wide.push(minor_tag(number))
+    records.extend(minor_records(number))
+  }
+
+  narrow.push("from {first}")
+  @tagged["from {first}"] = records
+}
+
+test "a search with any number of tags agrees with plain sets" (
+  starts: [Place; 4],
+  steps: Steps,
+  draft: Draft,
+  widths: [Width; 4],
+) {
+  set_time_limit(120s)
+  pager.create("index")
+  change("index", minor_changes())
+  var model = build(starts, steps), wide = draft.query(), narrow = draft.query()
+  for at in 0..wide.groups.size {
+    model.widen(edit wide.groups[at], edit narrow.groups[at], first: 20 * at, width: widths[at])
+  }
+
+  model.widen(edit wide.excluded, edit narrow.excluded, first: 90, width: widths[3])
+  records = model.find(narrow)
+  expect find("index", wide).records == records
+  expect find("index", Query { ..wide, only_counts: true }).count == u64(records.size)
+}
+
+test "many tags don't make a search read more of its long lists" {
+  make_long_tags()
+  unused = List.filled_by(each(70, 4200), minor_tag)
+  long: List<Tag> = unused + ["long"]
+  base = reads_of(Query { groups: [unused + ["inline"]] }, [7, 9, 39_000, 50_000])
+  expect reads_of(Query { groups: [long], after: 21_000, limit: 2 }, [21_001, 21_002]) == base + 2
+  expect reads_of(Query { groups: [long], order: :falling, limit: 1 }, [39_999]) == base + 2
+  expect reads_of(Query { groups: [long, ["inline"]] }, [7, 9, 39_000]) == base + 3
+  expect reads_of(Query { groups: [["inline"]], excluded: long }, [50_000]) == base + 3
+}

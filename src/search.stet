@@ -194,7 +194,7 @@ fn group_of(waiting: Pending, lists: Map<Tag, Stored>, wanted: [Tag], order: Ord
     members.push(Cursor(lists[tag], waiting.delta_of(tag), order))
   }
 
-  Group(members)
+  Group(members, order)
 }
 
 // Adds the candidates that match, up to the limit. `is_last` says that no more will follow.
