@@ -116,7 +116,8 @@ it prints nothing if it meets damage, and can be piped into a change to the same
 
 A search may have thousands of tags. Its time follows the records and the tags that it reads, and
 not their product. On 50 million records, an `--or` or a `--not` of 15,000 tags takes about 4 s and
-240 MB to count.
+240 MB to count. Reading the command line is apart from that, and comes before the search joins the
+line. Its time grows with the square of the options, from 0.3 s for 15,000 to about 8 s for 60,000.
 
 ## Commands at the same time
 Commands act as if they took turns. Each joins a line once it has read all of its input, and leaves
