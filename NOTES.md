@@ -26,6 +26,8 @@ None.
 - **The journal takes only the permission bits of `pages`.** Its owner, group and ACL are those of
   any new file.
 - **`--skip-bad` never skips a last line that has no newline.** Rule 9 stays.
+- **A backup that's copied over the old files isn't detected,** and nor is one made of hard links.
+  A journal that was left there is applied to it. README.md gives the steps that are safe.
 
 ## Rules that must always hold
 1. A search gives exactly the matching records, in order, each once, as of one moment. A record

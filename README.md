@@ -45,8 +45,8 @@ Standard input has to be empty or end with a newline, and lines may end in CR LF
 stops in the middle of a line changes nothing. Input that's cut between lines can't be detected, and
 is taken as whole. If its writer might die, save it to a file first.
 
-There's no repair command. Restore a damaged index from a copy of its whole folder, or build it
-again. If `pages` is cut short, every command reports that, and leaves the files as they are.
+There's no repair command. Restore a damaged index from a backup, as below, or build it again.
+If `pages` is cut short, every command reports that, and leaves the files as they are.
 
 ## Skipping bad lines
 A batch stops at its first bad line, and changes nothing. With `--skip-bad`, it reports each bad
@@ -135,6 +135,33 @@ With twelve workers adding and three running a search of 0.4 s, no command took 
 order is only kept among commands of this release on one machine. Earlier releases are still kept
 apart from them, but don't stand in line.
 
+## Backing up and restoring
+A backup is a copy of the index's whole folder, with any journal, in a new folder. Here `flock`
+waits for a change that's under way, and keeps later ones waiting until the copy is made:
+
+    mkdir backup &&
+      flock --shared idx/pages cp -a idx/. backup/ &&
+      sync &&
+      tagindex backup check
+
+Hard links aren't a copy. `pages` is changed in place, so a "backup" that's made by `cp -al` or `ln`
+changes along with the index.
+
+A restore goes into a new, empty folder, and never over the old files. A journal that's among those
+would be applied to the restored pages. That can lose records, and `check` would still say ok. So
+copy the backup, check the copy, and then give it the index's name:
+
+    mkdir idx.new &&
+      cp -a backup/. idx.new/ &&
+      sync &&
+      tagindex idx.new check &&
+      if [ -e idx ]; then mv -T idx idx.old; fi &&
+      mv -T idx.new idx
+
+Stop whatever changes the index first, since a command that's under way or waiting stays with the
+old one. Before the next restore, remove `idx.old`, and any `idx.new` that a failed step has left.
+If `idx` was a symbolic link, it's now a folder, and `idx.old` is the link.
+
 ## How it's stored
 The file `pages` is made of checksummed pages of 4,096 bytes: a header, the pending area, a B+tree
 of the tags, and their lists. A list is packed as the gaps between its records, which take from one
@@ -150,9 +177,9 @@ says which version each page has to have.
 
 A change saves its new pages in the file `journal`, overwrites the old ones, and removes the
 journal. If it's interrupted, searches read through the journal, and the next change finishes it.
-So never delete a journal, and copy the whole folder, while no command is changing it. A journal is
-made with no permission bit that `pages` lacks, so `chmod 600 idx/pages` keeps later ones private.
-It doesn't take the group or the ACL of `pages`. If that matters, restrict the folder.
+So never delete a journal. A journal is made with no permission bit that `pages` lacks, so
+`chmod 600 idx/pages` keeps later ones private. It doesn't take the group or the ACL of `pages`. If
+that matters, restrict the folder.
 
 Adding three million records to a tag takes under half a second and about 100 MB of memory, and
 they take 3 MB on disk if they're consecutive. Finishing an interrupted change takes far less memory
@@ -262,3 +289,5 @@ NOTES.md says what these can't see.
   partly restored, an older journal, a page or a journal from another index, and sound pages that
   form a misordered tree or a looping free list.
 - That a file from before pages had versions can still be searched and changed.
+- That the steps above for backing up and restoring work as shown, also after a kill and while the
+  index is being changed.
