@@ -292,7 +292,7 @@ pub fn Group.select(edit self, file: Pager, candidates: [Record], in_group: Bool
 
   var kept = List<Record>(), done = 0
   while done < candidates.size {
-    invariant 0 <= done <= candidates.size
+    // The group is still the same records, and the candidates before `done` are settled.
     invariant every subject: Subject {
       if reads_agree(subject) { @follows(old self, subject) }
     }

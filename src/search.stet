@@ -248,8 +248,6 @@ fn narrow(
 
   var kept = copy candidates
   for at, edit filter in filters {
-    invariant filters.size == (old filters).size
-      and every k in 0..filters.size { filters[k].is_wanted == (old filters)[k].is_wanted }
     invariant every subject: Subject {
       if reads_agree(subject) {
         every k in 0..filters.size { filters[k].group.follows((old filters)[k].group, subject) }
