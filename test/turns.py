@@ -35,6 +35,6 @@ with ThreadPoolExecutor(len(WORKERS)) as pool:
 for began, ended, name in runs:
     if ended - began > 2 * MARGIN:
         passed_by = sum(began + MARGIN < b and e < ended - MARGIN for b, e, _ in runs)
-        assert passed_by <= len(WORKERS), f"{name} took {ended - began:.1f} s, passed by {passed_by}"
+        assert passed_by <= len(WORKERS), f"{name} was passed by {passed_by} later commands"
 
 print(f"the slowest of {len(runs)} commands took {max(e - b for b, e, _ in runs):.2f} s")
