@@ -105,6 +105,41 @@ test "show says how each tag is stored, and what's pending" with scenarios {
   })
 }
 
+// Returns a batch that gives the tag to the records from `first` to `last`, or takes it off them.
+fn batch_of(sign: Str, tag: Str, first: Int, last: Int) -> Text {
+  List.filled_by(last - first + 1, i => "{sign}{first + i} {tag}\n").join("")
+}
+
+test "a list at the limit of its form only changes form in a drain" with scenarios {
+  with_index(() => {
+    change(
+      "batch",
+      batch_of("+", "few", 1, 32) + batch_of("+", "some", 1, 33) + batch_of("+", "many", 1, 4089),
+    )
+
+    change(
+      "batch",
+      "\u{feff}+33 few\n" + batch_of("-", "some", 18, 33) + batch_of("-", "many", 2045, 4089),
+    )
+
+    expect output_of("show").lines() == [
+      "few: inline, 32 records; pending +1 -0",
+      "many: tree, 4089 records, 3 pages, 2 levels; pending +0 -2045",
+      "some: packed page, 33 records; pending +0 -16",
+    ]
+
+    expect output_of("check") == "ok: stored tags 3, pending changes 2062, pages 7, free pages 0\n"
+
+    change("drain")
+    expect output_of("show some unused many few").lines() == [
+      "few: packed page, 33 records",
+      "many: packed page, 2044 records",
+      "some: packed page, 17 records",
+      "unused: nothing stored",
+    ]
+  })
+}
+
 test "a batch changes several tags, and a record's last change counts" with scenarios {
   with_index(() => {
     change("add red 9")
@@ -516,8 +551,11 @@ test "only batch has --skip-bad, and its help says so" with scenarios {
 
 test "only init makes an index, and it keeps one that's there" with scenarios {
   with_index(() => {
-    expect run_command("other add a 1")
-      == failure(1, "there's no index there (make one with `init`)")
+    for command in ["add a 1", "find few"] {
+      expect run_command("other {command}")
+        == failure(1, "there's no index there (make one with `init`)")
+    }
+
     change("add a 1")
     change("init")
     expect output_of("find a") == "1\n"
