@@ -6,7 +6,7 @@
 // Every commit writes the header and the pending page. The header says which version the pending
 // page has, so neither can be replaced by an older copy unnoticed. Its own is always 0. The ledger
 // has the versions of the other pages.
-part ledger
+part header, ledger
 
 import io
 import ./journal { Journal }
@@ -17,21 +17,9 @@ const file_name = "pages"
 const header_page: PageNumber = 0
 pub const pending_page: PageNumber = 1
 pub const fixed_pages = [header_page, pending_page]
-const signature = "tagindex 2\n"
-
-// A file with this signature was saved before pages had versions, which is as if they all had 0.
-const first_signature = "tagindex 1\n"
 
 // The top of a tree. At height 0 it's a leaf.
 pub data Root { page: PageNumber, height: u8 }
-
-data Header {
-  page_count: PageNumber = 2,
-  first_free: PageNumber = 0,
-  directory: Root? = none,
-  version: Version = 0,  // that of the last commit
-  ledger: Ledger = Ledger {},
-}
 
 pub data NoIndex {}
 
@@ -48,35 +36,6 @@ pub type Pager {
   header: Header,
   new_pages: Map<PageNumber, List<u8>>,  // These are read in place of the file's.
   freed: List<PageNumber> = [],          // These only join the free list at the commit.
-}
-
-// Where the version is among the header's fields, which follow the signature.
-const version_at = 13
-
-fn Header.encode(self) -> List<u8> {
-  var out = copy signature.bytes
-  out.put_le32(@page_count)
-  out.put_le32(@first_free)
-  out.put_le32(@directory?.page else header_page)
-  out.push(@directory?.height else 0)
-  out.put_le32(@version)
-  out.append(@ledger.encode())
-  out
-}
-
-fn decode_header(payload: [u8]) -> Header? {
-  fields = try (payload.strip_prefix(signature) else payload.strip_prefix(first_signature))
-  var header = Header { page_count: try fields.le32(0), first_free: try fields.le32(4) }
-  if fields.le32(8) is some(page) and page != header_page {
-    header.directory = Root { page, height: try fields.get(12) }
-  }
-
-  if payload.starts_with(signature) {
-    header.version = try fields.le32(version_at)
-    header.ledger = try decode_ledger(fields[17..])
-  }
-
-  header
 }
 
 // Makes an empty index, or else makes sure of the one that's there.
@@ -103,7 +62,7 @@ fn create_first(folder: io.Folder) -> Bool {
 }
 
 pub fn empty_file(version: Version) -> List<u8> {
-  pages.seal(header_page, 0, :header, Header { version }.encode())
+  pages.seal(header_page, unversioned, :header, Header { version }.encode())
     + pages.seal(pending_page, version, :pending, [])
 }
 
@@ -131,20 +90,21 @@ fn is_within(file: io.File, page_count: PageNumber) -> Bool {
   file.size() <= Int(page_count) * page_size
 }
 
-// Returns none unless this is a sound header.
-fn version_in(header: [u8]) -> Version? {
-  decode_header(try pages.unseal(header_page, 0, :header, header))?.version
-}
-
 // Returns the version of the file's last commit, or none if it's too damaged to tell.
 fn last_version_of(file: io.File) -> Version? {
-  header = try file.read_exact(0, page_size)
-  if version_in(header) is some(version) { return version }
+  page = try file.read_exact(0, page_size)
+  if header_in(page) is some(header) { return header.version }
 
   // The version in a damaged header still counts, if the pending page has it too.
-  named = try header.le32(pages.head_size + signature.size + version_at)
+  named = try unchecked_version_in(page)
   _ = try pages.unseal(pending_page, named, :pending, try file.read_exact(page_size, page_size))
   named
+}
+
+// Returns the version of the journal's commit. One in the first layout needn't have a header.
+fn version_of_journal(unfinished: journal.Saved) -> Version {
+  if not unfinished.has(header_page) { return unversioned }
+  header_in(unfinished.page(header_page))?.version else unversioned
 }
 
 // Whether the journal is that of the file's last commit or of its next. An older one would undo the
@@ -154,10 +114,7 @@ fn is_journal_of(file: io.File, unfinished: journal.Saved) -> Bool {
 
   // A commit that's cut off can tear the first two pages, and then only its journal can mend them.
   in_file = last_version_of(file) else return true
-
-  // In the first layout, a journal needn't have a header.
-  in_journal =
-    version_in(if unfinished.has(header_page) { unfinished.page(header_page) } else { [] }) else 0
+  in_journal = version_of_journal(unfinished)
   in_journal == in_file or in_journal == in_file +% 1
 }
 
@@ -222,7 +179,7 @@ fn Pager.new_version(self) -> Version {
 
 // Returns the version that a page has to have.
 fn Pager.version_of(self, number: PageNumber) -> Version {
-  if number == header_page { return 0 }
+  if number == header_page { return unversioned }
   if @new_pages.has(number) { return @new_version() }
   if number == pending_page { @saved_header.version } else { @saved_version(number) }
 }
@@ -251,7 +208,7 @@ fn Pager.load_version<T: Owned>(
 }
 
 pub fn Pager.write(edit self, number: PageNumber, kind: Kind, payload: [u8]) {
-  version = if number == header_page { 0 } else { @new_version() }
+  version = if number == header_page { unversioned } else { @new_version() }
   @new_pages[number] = pages.seal(number, version, kind, payload)
 }
 
