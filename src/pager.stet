@@ -50,7 +50,7 @@ pub fn create(path: Path) {
 
 // Returns false if another command made the index first.
 fn create_first(folder: io.Folder) -> Bool {
-  _alone = in_silence(wait => folder.lock(wait))
+  _alone = turns.lock_folder(folder)
   if folder.exists(file_name) { return false }
 
   // A journal that has lost its pages would be applied to the new ones.
@@ -64,26 +64,6 @@ fn create_first(folder: io.Folder) -> Bool {
 pub fn empty_file(version: Version) -> List<u8> {
   pages.seal(header_page, unversioned, :header, Header { version }.encode())
     + pages.seal(pending_page, version, :pending, [])
-}
-
-// Searches share the file's lock, and a change has it alone.
-fn open_locked(folder: io.Folder, access: Access) -> io.File {
-  turns.wait(folder, access)
-  file = match access {
-    :search => folder.open(file_name)
-    :change => folder.open_to_write(file_name, create: false)
-  }
-
-  in_silence(wait => file.lock(wait, shared: access is :search))
-  file
-}
-
-// Waits for a lock, however long that takes. Given a wait with no end, the library would print
-// advice to end the other command.
-fn in_silence<T: Owned>(lock: fn(Duration) -> T fails io.Error) -> T {
-  loop {
-    return lock(1m) catch io.Error { reason: :busy, .. } { continue }
-  }
 }
 
 fn is_within(file: io.File, page_count: PageNumber) -> Bool {
@@ -137,7 +117,10 @@ fn open_in(take folder: io.Folder, access: Access) -> Pager {
   claim before io.File.write_at(_, _, _) { io.Folder.sync returned _ }
   claim before io.File.resize(_, _) { io.Folder.sync returned _ }
 
-  file = open_locked(folder, access) catch io.Error { reason: :missing, .. } { fail NoIndex {} }
+  file = turns.open_locked(folder, file_name, access) catch io.Error { reason: :missing, .. } {
+    fail NoIndex {}
+  }
+
   var new_pages = Map<PageNumber, List<u8>>(), old_page_count: PageNumber? = none
   if journal.load(folder) is some(unfinished) {
     if not is_journal_of(file, unfinished) { fail Damaged.journal }

@@ -1,5 +1,5 @@
-// The line in which commands wait for an index. The file's lock keeps them apart, but the system
-// gives that to whoever asks at the right moment. So a command only asks for it in its turn.
+// All of a command's waiting. The file's lock keeps commands apart, but the system gives that to
+// whoever asks at the right moment. So they stand in line, and each only asks for it in its turn.
 //
 // A place in line is a shared lock on one byte of the folder, at the place's number. That writes
 // nothing, and the system gives it up when the folder is closed, even by a kill. Commands that join
@@ -8,6 +8,29 @@ import io
 import system { Disk }
 
 pub type Access = search | change
+
+// Opens the file in this command's turn. Searches share its lock, and a change has it alone.
+pub fn open_locked(folder: io.Folder, name: Str, access: Access) -> io.File {
+  wait(folder, access)
+  file = match access {
+    :search => folder.open(name)
+    :change => folder.open_to_write(name, create: false)
+  }
+
+  in_silence(patience => file.lock(patience, shared: access is :search))
+  file
+}
+
+// Keeps apart the commands that would make the file. They don't join the line.
+pub fn lock_folder(folder: io.Folder) -> io.Lock { in_silence(patience => folder.lock(patience)) }
+
+// Waits for a lock, however long that takes. Given a wait with no end, the library would print
+// advice to end the other command.
+fn in_silence<T: Owned>(lock: fn(Duration) -> T fails io.Error) -> T {
+  loop {
+    return lock(1m) catch io.Error { reason: :busy, .. } { continue }
+  }
+}
 
 // The numbers start again from 0 whenever the line is empty, so they never get this far.
 const max_place = 1 << 60
@@ -24,7 +47,7 @@ table Lane | start: Int {
 
 // Joins the end of the line, until the folder is closed. A change then waits until everyone who's
 // ahead of it has left, and a search until the changes among those have.
-pub fn wait(folder: io.Folder, access: Access) {
+fn wait(folder: io.Folder, access: Access) {
   place = end_of_line(folder)
   if access is :change { Lane.changes.join(folder, place) }
   Lane.everyone.join(folder, place)
