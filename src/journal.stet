@@ -119,7 +119,7 @@ pub fn Journal.commit(self, folder: io.Folder, file: io.File) {
       and bits & found.mode == bits
   }
 
-  pages.check_length(file, @old_page_count)  // It may have been cut since it was opened.
+  pages.check_length(file, at_least: @old_page_count)  // It may have been cut while it was open.
   folder.save(file_name, @encode(), mode: mode_for(file))
   {
     put_in_place(folder, file, @old_page_count, @new_pages.keys(), number => @new_pages[number])
@@ -163,7 +163,7 @@ fn put_in_place<E>(
 
   claim before io.File.write_at(_, _, _) { io.File.sync never called }
 
-  pages.check_length(file, old_page_count)
+  pages.check_length(file, at_least: old_page_count)
 
   // Blocks that were added before a failed sync may never reach the disk, even if they're written
   // again. Cutting them off makes the file system start them afresh.

@@ -44,9 +44,11 @@ pub Damaged is Shown {
   }
 }
 
-// Fails unless the file has at least this many whole pages.
-pub fn check_length(file: io.File, page_count: PageNumber) {
-  if file.size() < Int(page_count) * page_size { fail Damaged.cut_short(page_count) }
+// Fails unless the file's length is within these counts of pages.
+pub fn check_length(file: io.File, at_least: PageNumber = 0, at_most: PageNumber? = none) {
+  size = file.size()
+  if at_most is some(count) and size > Int(count) * page_size { fail Damaged.too_long(count) }
+  if size < Int(at_least) * page_size { fail Damaged.cut_short(at_least) }
 }
 
 fn checksum(number: PageNumber, version: Version, page: [u8]) -> u32 {
