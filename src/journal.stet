@@ -9,6 +9,7 @@ import file_details
 import io
 import ./pages { Damaged, PageNumber, page_size }
 
+// A change that's about to be made, with its pages in memory.
 pub data Journal {
   old_page_count: PageNumber,
   new_pages: Map<PageNumber, List<u8>>,  // This has every page that's past the old ones.
@@ -18,24 +19,24 @@ Journal is Bytes { is_saved = true }
 
 // A journal that an interrupted change has left, and that has been checked. Its pages stay in its
 // file until they're needed, so it takes little memory to finish.
-pub type Saved {
+pub type Leftover {
   file: io.File,
   pub readonly old_page_count: PageNumber,
   places: Map<PageNumber, Int>,  // This says where each new page is in the file.
 }
 
 // Returns how many pages the index has after the change.
-pub fn Saved.new_page_count(self) -> PageNumber {
+pub fn Leftover.new_page_count(self) -> PageNumber {
   @old_page_count + PageNumber(@places.count((number, _) => number >= @old_page_count))
 }
 
-pub fn Saved.has(self, number: PageNumber) -> Bool { @places.has(number) }
+pub fn Leftover.has(self, number: PageNumber) -> Bool { @places.has(number) }
 
-pub fn Saved.page(self, number: PageNumber) -> List<u8> {
+pub fn Leftover.page(self, number: PageNumber) -> List<u8> {
   @file.read_exact(@places[number], page_size) else fail Damaged.journal
 }
 
-pub fn Saved.all_pages(self) -> Map<PageNumber, List<u8>> {
+pub fn Leftover.all_pages(self) -> Map<PageNumber, List<u8>> {
   Map.of(@places.keys(), number => (number, @page(number)))
 }
 
@@ -52,18 +53,18 @@ pub const file_name = "journal"
 const checksum_size = 4
 
 // Returns the journal of a change that was interrupted, if there is one.
-pub fn load(folder: io.Folder) -> Saved? {
+pub fn load(folder: io.Folder) -> Leftover? {
   claim if succeeds and result is not none { io.Folder.sync returned _ }
 
   file = folder.open(file_name) catch io.Error { reason: :missing, .. } { return none }
   var checksum: u32 = 0
   file.read_with(at: checksum_size, chunk => { checksum = crc.crc32c(checksum, chunk) })
   if file.read_exact(0, checksum_size)?.le32(0) != checksum { fail Damaged.journal }
-  journal = find_pages(file) else fail Damaged.journal
+  leftover = find_pages(file) else fail Damaged.journal
 
   // Its writer may have been killed before the name was durable.
   folder.sync()
-  journal
+  leftover
 }
 
 // In Stet's format (`stet doc BYTES.binary`), a Journal is its fields' names, twice the number of
@@ -77,7 +78,7 @@ const max_head_size = 9
 // Returns none unless the file holds a Journal after its checksum. The library only decodes what's
 // all in memory, so this steps over the pages, and has it decode the rest as a Journal that has
 // none.
-fn find_pages(take file: io.File) -> Saved? {
+fn find_pages(take file: io.File) -> Leftover? {
   names = try file.read_exact(checksum_size, names_size)
   var at = checksum_size + names_size, places = Map<PageNumber, Int>()
   for _ in 0..(try read_head(file, edit at, map_kind)) / 2 {
@@ -91,7 +92,7 @@ fn find_pages(take file: io.File) -> Saved? {
   if not 0 < end_size <= max_head_size { return none }
   end = try file.read_exact(at, end_size)
   rest = try bytes.try_decode<Journal>(concat([names, [map_kind << 5], end]))
-  Saved { file, old_page_count: rest.old_page_count, places }
+  Leftover { file, old_page_count: rest.old_page_count, places }
 }
 
 // Reads the number that a value starts with, and moves `at` past it. It's written as an integer is,
@@ -122,7 +123,7 @@ pub fn Journal.commit(self, folder: io.Folder, file: io.File) {
   pages.check_length(file, at_least: @old_page_count)  // It may have been cut while it was open.
   folder.save(file_name, @encode(), mode: mode_for(file))
   {
-    put_in_place(folder, file, @old_page_count, @new_pages.keys(), number => @new_pages[number])
+    overwrite(folder, file, @old_page_count, @new_pages.keys(), number => @new_pages[number])
   } catch io.Error(cause) {
     fail Unfinished { cause }
   }
@@ -138,8 +139,8 @@ fn mode_for(file: io.File) -> Int {
 }
 
 // Finishes a change that was interrupted. The caller holds the exclusive lock.
-pub fn Saved.recover(self, folder: io.Folder, file: io.File) {
-  put_in_place(folder, file, @old_page_count, @places.keys(), number => @page(number))
+pub fn Leftover.recover(self, folder: io.Folder, file: io.File) {
+  overwrite(folder, file, @old_page_count, @places.keys(), number => @page(number))
 }
 
 fn Journal.encode(self) -> List<u8> {
@@ -149,8 +150,9 @@ fn Journal.encode(self) -> List<u8> {
   out
 }
 
-// This can be repeated any number of times.
-fn put_in_place<E>(
+// Writes a saved journal's pages over the old ones, and removes it. This can be repeated any number
+// of times.
+fn overwrite<E>(
   folder: io.Folder,
   file: io.File,
   old_page_count: PageNumber,

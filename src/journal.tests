@@ -17,7 +17,7 @@ fn open_folder() -> io.Folder { io.Folder.open_to_edit("index") }
 fn open_file() -> io.File { io.open_to_write("index/pages", create: false) }
 
 fn recover(folder: io.Folder, file: io.File) {
-  if load(folder) is some(saved) { saved.recover(folder, file) }
+  if load(folder) is some(leftover) { leftover.recover(folder, file) }
 }
 
 fn commit_change() {
@@ -78,9 +78,9 @@ test "a journal reads back as it was saved" (old_page_count: PageNumber, fills: 
   make_old_file()
   new_pages = Map.of(fills.keys(), number => (number, page_of(fills[number])))
   io.save("index/journal", Journal { old_page_count, new_pages }.encode())
-  expect load(open_folder()) is some(saved)
-    and saved.old_page_count == old_page_count
-    and saved.all_pages() == new_pages
+  expect load(open_folder()) is some(leftover)
+    and leftover.old_page_count == old_page_count
+    and leftover.all_pages() == new_pages
 }
 
 fn save_with_checksum(body: [u8]) {

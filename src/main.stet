@@ -18,15 +18,15 @@ import ./tags { Tag }
 import ./turns
 
 // Pages are only ever overwritten or cut off through the journal.
-claim never uses io.File.resize except [journal.Journal.commit, journal.Saved.recover]
-claim never uses io.File.write_at except [journal.Journal.commit, journal.Saved.recover]
+claim never uses io.File.resize except [journal.Journal.commit, journal.Leftover.recover]
+claim never uses io.File.write_at except [journal.Journal.commit, journal.Leftover.recover]
 
 // A file is never padded, which would make one that's cut short look whole.
 claim before io.File.resize(_, size) { last io.File.size returned found and found >= size }
 
 // Nothing else saves or removes a file, except to make a new index.
 claim never uses io.Folder.save except [journal.Journal.commit, pager.create]
-claim never uses io.Folder.remove except [journal.Journal.commit, journal.Saved.recover]
+claim never uses io.Folder.remove except [journal.Journal.commit, journal.Leftover.recover]
 
 // Standard error only gets a command's failure and its skipped lines. The library's locks write
 // there too, but only in a wait that has no end.

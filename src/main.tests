@@ -911,9 +911,9 @@ fn leave_journal(before: [u8], after: [u8]) {
     if before.slice(number * 4096, (number + 1) * 4096) != page { new_pages[u32(number)] = page }
   }
 
-  unfinished = journal.Journal { old_page_count: u32(before.size / 4096), new_pages }
+  to_save = journal.Journal { old_page_count: u32(before.size / 4096), new_pages }
   read_only = io.open("idx/pages")
-  expect unfinished.commit(io.Folder.open_to_edit("idx"), read_only) fails journal.Unfinished { .. }
+  expect to_save.commit(io.Folder.open_to_edit("idx"), read_only) fails journal.Unfinished { .. }
 }
 
 test "beside a journal, a file may only lack the pages that its change adds" with scenarios {

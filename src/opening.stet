@@ -46,7 +46,7 @@ fn open_in(take folder: io.Folder, access: Access) -> Pager {
   claim if succeeds {
     last io.File.size returned size
       and (size >= Int(result.page_count()) * page_size or any journal.load(_) returned loaded {
-        loaded is some(change) and size >= Int(change.old_page_count) * page_size
+        loaded is some(leftover) and size >= Int(leftover.old_page_count) * page_size
       })
   }
 
@@ -59,43 +59,43 @@ fn open_in(take folder: io.Folder, access: Access) -> Pager {
   }
 
   var pager = Pager { folder, file, access }
-  unfinished = pager.catch_up()
+  leftover = pager.catch_up()
   pager.load_header()
 
-  // The only pages that the file may lack are those that an unfinished commit adds. It has more
+  // The only pages that the file may lack are those that an interrupted commit adds. It has more
   // than the header counts if the first two are older copies, and a commit would cut those off.
   count = pager.page_count()
-  pages.check_length(pager.file, at_least: unfinished?.old_page_count else count, at_most: count)
+  pages.check_length(pager.file, at_least: leftover?.old_page_count else count, at_most: count)
   pager
 }
 
 // Takes in a commit that was interrupted. A change finishes it. A search reads through its journal
 // instead, and so never has to write. Returns the journal, if it's still there.
-fn Pager.catch_up(edit self) -> journal.Saved? {
-  unfinished = try journal.load(@folder)
-  check_journal(@file, unfinished)
+fn Pager.catch_up(edit self) -> journal.Leftover? {
+  leftover = try journal.load(@folder)
+  check_journal(@file, leftover)
   match @access {
     :change => {
-      unfinished.recover(@folder, @file)
+      leftover.recover(@folder, @file)
       none
     }
     :search => {
-      @new_pages = unfinished.all_pages()
-      unfinished
+      @new_pages = leftover.all_pages()
+      leftover
     }
   }
 }
 
 // Fails unless the journal is that of the file's last commit or of its next. An older one would
 // undo the commits that came after it.
-fn check_journal(file: io.File, unfinished: journal.Saved) {
-  pages.check_length(file, at_most: unfinished.new_page_count()) catch Damaged(_) {
+fn check_journal(file: io.File, leftover: journal.Leftover) {
+  pages.check_length(file, at_most: leftover.new_page_count()) catch Damaged(_) {
     fail Damaged.journal
   }
 
   // A commit that's cut off can tear the first two pages, and then only its journal can mend them.
   in_file = version_of_file(file) else return
-  in_journal = version_of_journal(unfinished)
+  in_journal = version_of_journal(leftover)
   if in_journal != in_file and in_journal != in_file +% 1 { fail Damaged.journal }
 }
 
@@ -111,9 +111,9 @@ fn version_of_file(file: io.File) -> Version? {
 }
 
 // Returns the version of the journal's commit. One in the first layout needn't have a header.
-fn version_of_journal(unfinished: journal.Saved) -> Version {
-  if not unfinished.has(header_page) { return unversioned }
-  header_in(unfinished.page(header_page))?.version else unversioned
+fn version_of_journal(leftover: journal.Leftover) -> Version {
+  if not leftover.has(header_page) { return unversioned }
+  header_in(leftover.page(header_page))?.version else unversioned
 }
 
 fn Pager.load_header(edit self) {

@@ -136,10 +136,6 @@ pub fn Pager.commit(take self) {
   pager.write(pending_page, :pending, pager.pending_payload())
   pager.write(header_page, :header, pager.header.encode())
 
-  change = Journal {
-    old_page_count: pager.saved_header.page_count,
-    new_pages: take pager.new_pages,
-  }
-
-  change.commit(pager.folder, pager.file)
+  old_page_count = pager.saved_header.page_count
+  Journal { old_page_count, new_pages: take pager.new_pages }.commit(pager.folder, pager.file)
 }

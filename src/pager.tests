@@ -42,16 +42,16 @@ test "freed pages are used again before the file grows" {
 }
 
 // Saves a change to page 2 in the journal, but fails to put it in place.
-fn leave_unfinished(text: Str) {
+fn leave_journal(text: Str) {
   var pager = open("index", :change)
   pager.write(2, :packed, text)
   pager.file = io.open("index/pages")
   expect pager.commit() fails journal.Unfinished { .. }
 }
 
-test "a search reads through an unfinished journal, and leaves the files alone" {
+test "a search reads through a leftover journal, and leaves the files alone" {
   make_index()
-  leave_unfinished("c")
+  leave_journal("c")
 
   files = copy Fs.files
   expect open("index", :search).text_at(2) == "c"
@@ -62,7 +62,7 @@ test "a search reads through an unfinished journal, and leaves the files alone" 
 
 test "a header that a cut-off commit has torn is read from the journal" {
   make_index()
-  leave_unfinished("c")
+  leave_journal("c")
   io.open_to_write("index/pages")
     .write_at(0, List.filled(each(512, 2 * page_size), each(u8(0), 0xff)))
   for access in Access.all { expect open("index", access).text_at(2) == "c" }
@@ -70,7 +70,7 @@ test "a header that a cut-off commit has torn is read from the journal" {
 
 test "a journal that comes back after a later commit is damage, and isn't applied" {
   make_index()
-  leave_unfinished("c")
+  leave_journal("c")
   saved = io.read("index/journal")
 
   // It's harmless until then.
@@ -92,7 +92,7 @@ fn flip_header_byte(at: Int) {
 
 test "an older journal isn't taken to mend a damaged header" {
   make_index()
-  leave_unfinished("c")
+  leave_journal("c")
   saved = io.read("index/journal")
   var pager = open("index", :change)
   pager.write(2, :packed, "d")
@@ -111,7 +111,7 @@ type Laters = List<Later> where it.size <= 3
 
 test "whichever byte of the header is damaged, only the latest journal mends it" (laters: Laters) {
   make_index()
-  leave_unfinished("c")
+  leave_journal("c")
   saved = io.read("index/journal")
   for later in laters {
     var pager = open("index", :change)
@@ -151,7 +151,7 @@ fn rebuild_index(commits: Int) -> (List<u8>, List<u8>) {
     pager.commit()
   }
 
-  leave_unfinished("c")
+  leave_journal("c")
   saved = io.read("index/journal")
   io.remove("index/journal")
   (io.read("index/pages"), saved)
@@ -182,7 +182,7 @@ test "a journal isn't applied to an older copy of the file" {
   create("index")
   empty = io.read("index/pages")
   make_index()
-  leave_unfinished("c")
+  leave_journal("c")
   io.save("index/pages", empty)
   expect open("index", each(Access.all)) fails Damaged.journal
 }
