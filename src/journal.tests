@@ -20,10 +20,12 @@ fn recover(folder: io.Folder, file: io.File) {
   if load(folder) is some(leftover) { leftover.recover(folder, file) }
 }
 
-fn commit_change() {
+fn old_to_new() -> Journal {
   new_pages = Map.of_pairs([(PageNumber(2), page_of(4)), (PageNumber(1), page_of(3))])
-  Journal { old_page_count: 2, new_pages }.commit(open_folder(), open_file())
+  Journal { old_page_count: 2, new_pages }
 }
+
+fn commit_change() { old_to_new().commit(open_folder(), open_file()) }
 
 test "a commit changes the file, and leaves no journal" {
   make_old_file()
@@ -87,7 +89,7 @@ fn save_with_checksum(body: [u8]) {
   io.save("index/journal", concat([crc.crc32c(0, body).le_bytes(), body]))
 }
 
-// This is how every release has written the change in `commit_change`.
+// This is how every release has written `old_to_new`.
 const saved_change = concat([
   [0x82, 0x57, 0x56, 0x5b, 0xcd, 0x64, 2, 0x59, 0, 0x10],
   page_of(4),
@@ -95,6 +97,10 @@ const saved_change = concat([
   page_of(3),
   [2],
 ])
+
+test "a journal is written as earlier releases wrote it" {
+  expect old_to_new().encode() == concat([crc.crc32c(0, saved_change).le_bytes(), saved_change])
+}
 
 test "a journal that an earlier release left is finished" {
   make_old_file()
