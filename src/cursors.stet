@@ -49,7 +49,7 @@ spec fn Source.has(self, subject: Subject) -> Bool {
 // One tag's records, with its pending changes counted, or else a bundle's.
 pub type Cursor { source: Source, order: Order, delta: Delta, leaf: Leaf }
 
-// The same goes for the leaf that the cursor holds.
+// The cursor's leaf is in order. If it spans the subject, it has it just if the source does.
 pub spec fn Cursor.agrees(self, subject: Subject) -> Bool {
   @order == subject.order
     and (if @source is :bundle(group) { group.agrees(subject) })

@@ -63,7 +63,7 @@ test "a search skips what's outside its bounds, and stops soon after its limit" 
   expect reads_of(Query { ..several, limit: 2 }, [21_001, 21_003]) == 8
   expect reads_of(Query { ..several, order: :falling, limit: 2 }, [39_999, 39_997]) == 8
 
-  // The first batch of candidates is in four of the ten leaves.
+  // The first round of candidates is in four of the ten leaves.
   expect reads_of(Query { groups: [["long"], ["spread"]], limit: 1 }, [0]) == 6
 }
 

@@ -1,6 +1,6 @@
 // Works through a search a stretch at a time. The group with the fewest records leads, and the
 // others are only asked about its records. Until the end, those are images in the search's order.
-part search_terms
+part search_specs
 
 import ./cursors { Cursor, Group, Subject, reads_agree }
 import ./directory { Entry }
@@ -115,9 +115,10 @@ fn Search.scan(edit self, file: Pager, span: Span) {
 // Returns how many more matches are wanted.
 fn Search.room(self) -> u64 { @limit - @found.count }
 
-// A candidate may cost a leaf of every other list, so a batch has few more than there's room for.
-// But each batch goes through all of the tags, so they grow if the search turns out to be long.
-fn Search.batch_size(self) -> u64 { max(@room(), 32 + @tried_count / 8) }
+// Returns how many candidates go to the filters in the next round. Each may cost a leaf of every
+// other list, so a round has few more than there's room for. But each round goes through all of the
+// tags, so they grow if the search turns out to be long.
+fn Search.round_size(self) -> u64 { max(@room(), 32 + @tried_count / 8) }
 
 // Returns where the lead should go on from. Nothing can match where a wanted group has no records.
 fn Search.skip_gaps(self, start: Record) -> Record {
@@ -213,10 +214,10 @@ fn Search.add_matches(edit self, file: Pager, candidates: [Record], is_last: Boo
       }
     }
 
-    batch = first_of(candidates[done..], @batch_size())
-    done += batch.size
-    @tried_count += u64(batch.size)
-    @accept(narrow(edit @filters, file, batch, is_last: is_last and done == candidates.size))
+    round = first_of(candidates[done..], @round_size())
+    done += round.size
+    @tried_count += u64(round.size)
+    @accept(narrow(edit @filters, file, round, is_last: is_last and done == candidates.size))
   }
 }
 

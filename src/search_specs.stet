@@ -1,4 +1,4 @@
-// The terms that the steps of a search use in their claims.
+// The spec functions that the steps of a search use in their claims.
 part of search
 
 spec fn lists_agree(subject: Subject, waiting: Pending, lists: Map<Tag, Stored>) -> Bool {
