@@ -37,17 +37,27 @@ const max_width = 64
 // little work beyond a search's limit.
 const max_share = 256
 
-type Source = list(Reader) | bundle(Group)
+// Where a cursor's leaves come from. Those of a list don't count its tag's pending changes.
+type Source = list(Reader, Delta) | bundle(Group)
 
+// Whether the subject is in one of the source's leaves.
 spec fn Source.has(self, subject: Subject) -> Bool {
   match self {
-    :list(reader) => subject.holders.has(reader.list)
+    :list(reader, _) => subject.holders.has(reader.list)
     :bundle(group) => group.has(subject)
   }
 }
 
+// Whether a record counts, given whether it's in one of the source's leaves.
+spec fn Source.counts(self, image: Record, is_in_leaf: Bool) -> Bool {
+  match self {
+    :list(_, delta) => delta.leaves_tagged(image, is_in_leaf)
+    :bundle(_) => is_in_leaf
+  }
+}
+
 // One tag's records, with its pending changes counted, or else a bundle's.
-pub type Cursor { source: Source, order: Order, delta: Delta, leaf: Leaf }
+pub type Cursor { source: Source, order: Order, leaf: Leaf }
 
 // The cursor's leaf is in order. If it spans the subject, it has it just if the source does.
 pub spec fn Cursor.agrees(self, subject: Subject) -> Bool {
@@ -60,7 +70,7 @@ pub spec fn Cursor.agrees(self, subject: Subject) -> Bool {
 }
 
 pub spec fn Cursor.has(self, subject: Subject) -> Bool {
-  @delta.leaves_tagged(subject.image(), @source.has(subject))
+  @source.counts(subject.image(), @source.has(subject))
 }
 
 const no_leaf = Leaf { span: no_numbers, records: [] }
@@ -74,12 +84,8 @@ pub fn Cursor.new(take list: Stored, delta: Delta, order: Order) -> Cursor {
     }
   }
 
-  Cursor {
-    source: :list(Reader(list)),
-    order,
-    delta: Delta.new(order.image_of_list(delta.added), order.image_of_list(delta.removed)),
-    leaf: no_leaf,
-  }
+  images = Delta.new(order.image_of_list(delta.added), order.image_of_list(delta.removed))
+  Cursor { source: :list(Reader(list), images), order, leaf: no_leaf }
 }
 
 fn Cursor.move_to(edit self, file: Pager, start: Record) {
@@ -92,7 +98,7 @@ fn Cursor.move_to(edit self, file: Pager, start: Record) {
 
   if @leaf.span.has(start) { return }
   match edit @source {
-    :list(reader) => {
+    :list(reader, _) => {
       leaf = reader.leaf_at(file, @order.image(start))
       @leaf = Leaf {
         span: @order.image_of_span(leaf.span),
@@ -108,7 +114,7 @@ fn Cursor.move_to(edit self, file: Pager, start: Record) {
 
 fn Cursor.stored_count(self) -> Int {
   match @source {
-    :list(reader) => reader.list.count()
+    :list(reader, _) => reader.list.count()
     :bundle(group) => group.stored_count()
   }
 }
@@ -124,10 +130,19 @@ fn Cursor.end_of_gap(self, start: Record) -> Record {
 
   if not @leaf.span.has(start) { return start }
   ahead = Span { low: start, high: @leaf.span.high }
-  min(
-    within(@leaf.records, ahead).first() else ahead.high,
-    within(@delta.added, ahead).first() else ahead.high,
-  )
+  end = within(@leaf.records, ahead).first() else ahead.high
+  match @source {
+    :list(_, delta) => min(end, within(delta.added, ahead).first() else end)
+    :bundle(_) => end
+  }
+}
+
+// Returns the records in a span that the leaf covers.
+fn Cursor.records_in(self, span: Span) -> List<Record> {
+  match @source {
+    :list(_, delta) => delta.apply_within(span, @leaf.records)
+    :bundle(_) => copy within(@leaf.records, span)
+  }
 }
 
 // The records that have any of some tags.
@@ -181,7 +196,7 @@ fn bundled(take cursors: List<Cursor>, order: Order) -> List<Cursor> {
     }
 
     group = Group { cursors: cursors.split_off(max(cursors.size - max_width, 0)) }
-    bundles.push(Cursor { source: :bundle(group), order, delta: Delta.new([], []), leaf: no_leaf })
+    bundles.push(Cursor { source: :bundle(group), order, leaf: no_leaf })
   }
 
   bundles
@@ -260,15 +275,13 @@ fn union_in(cursors: [Cursor], span: Span) -> List<Record> {
     rises(result) and every record: Record {
       result.has(record)
         == (span.has(record) and any cursor in cursors {
-          cursor.delta.leaves_tagged(record, cursor.leaf.records.has(record))
+          cursor.source.counts(record, cursor.leaf.records.has(record))
         })
     }
   }
 
   if cursors.is_empty() { return [] }
-  if cursors.size == 1 {
-    return cursors[0].delta.apply_within(span, cursors[0].leaf.records)
-  }
+  if cursors.size == 1 { return cursors[0].records_in(span) }
 
   half = cursors.size / 2
   union(union_in(cursors[..half], span), union_in(cursors[half..], span))
