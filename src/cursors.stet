@@ -328,7 +328,7 @@ pub fn Group.select(edit self, file: Pager, candidates: [Record], in_group: Bool
   kept
 }
 
-// The same, for candidates that the group's leaves already cover.
+// Does what `select` does, for candidates that the group's leaves already cover.
 fn Group.select_at_hand(self, share: [Record], in_group: Bool) -> List<Record> {
   claim every subject: Subject {
     if @agrees(subject)

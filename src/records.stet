@@ -71,7 +71,17 @@ pub fn intersection(a: [Record], b: [Record]) -> List<Record> {
     every record: Record { result.has(record) == (a.has(record) and b.has(record)) }
   }
 
-  select(a, b, in_other: true)
+  var out = List<Record>(), at = 0
+  for done, record in a {
+    invariant if rises(a) and rises(b) {
+      (every k in 0..at { done > 0 and b[k] < a[done - 1] })
+        and every kept: Record { out.has(kept) == (a[..done].has(kept) and b.has(kept)) }
+    }
+
+    if seek(b, edit at, record) { out.push(record) }
+  }
+
+  out
 }
 
 // Returns the records of `a` that aren't in `b`.
@@ -81,30 +91,26 @@ pub fn difference(a: [Record], b: [Record]) -> List<Record> {
     every record: Record { result.has(record) == (a.has(record) and not b.has(record)) }
   }
 
-  select(a, b, in_other: false)
-}
-
-// Returns those of `records` that are in `other`, or else those that aren't.
-fn select(records: [Record], other: [Record], in_other: Bool) -> List<Record> {
-  claim if rises(records) { rises(result) }
-  claim if rises(records) and rises(other) {
-    every record: Record {
-      result.has(record) == (records.has(record) and other.has(record) == in_other)
-    }
-  }
-
   var out = List<Record>(), at = 0
-  for record in records {
-    while at < other.size and other[at] < record {
-      invariant if rises(records) {
-        every k in 0..at { other[k] < record }
-      }
-
-      at += 1
+  for done, record in a {
+    invariant if rises(a) and rises(b) {
+      (every k in 0..at { done > 0 and b[k] < a[done - 1] })
+        and every kept: Record { out.has(kept) == (a[..done].has(kept) and not b.has(kept)) }
     }
 
-    if (at < other.size and other[at] == record) == in_other { out.push(record) }
+    if not seek(b, edit at, record) { out.push(record) }
   }
 
   out
+}
+
+// Moves `at` past the records that are below the wanted one, and returns whether that one is next.
+fn seek(records: [Record], edit at: Int, wanted: Record) -> Bool {
+  require 0 <= at <= records.size
+
+  claim old at <= at <= records.size and every k in old at..at { records[k] < wanted }
+  claim if rises(records) { result == records[old at..].has(wanted) }
+
+  while at < records.size and records[at] < wanted { at += 1 }
+  at < records.size and records[at] == wanted
 }
