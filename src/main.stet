@@ -3,12 +3,11 @@
 import cli
 import file_details
 import io
-import streams
 import system
 import ./audit
 import ./deltas { Delta }
 import ./index
-import ./input { Problem, tag_of }
+import ./input { BadLine, Problem, records_of, tag_of }
 import ./journal
 import ./pager
 import ./pages { Damaged }
@@ -84,10 +83,6 @@ data BatchOptions {
 Options is cli.Cli { index as "INDEX", command as "COMMAND" }
 BatchOptions is cli.Cli { skip_bad as "--skip-bad" }
 
-data BadLine { number: Int, problem: Problem }
-
-fn BadLine.message(self) -> LogLine { "tagindex: line {@number}: {@problem.message}" }
-
 fn run(folder: Path, command: Command) {
   // The folder is only opened once, so a command stays with one index.
   claim io.Folder.open_to_edit.calls.size <= 1
@@ -139,14 +134,13 @@ fn run_batch(folder: Path, skips_bad: Bool) {
       and (skips_bad or input.Batch.add_line never failed _)
   }
 
-  var batch = input.Batch(), lines = streams.LineReader.new(system.no_limit), skipped = 0
-  while read_line(edit lines) {
+  var batch = input.Batch(), lines = input.Lines(), skipped = 0
+  while lines.advance() {
     invariant skipped == Stderr.write.calls.size
 
-    batch.add_line(current_line(lines)) catch problem {
-      bad = BadLine { number: lines.number, problem }
-      if not skips_bad { fail bad }
-      report_skipped(bad)
+    batch.add_line(lines.current()) catch problem {
+      if not skips_bad { fail lines.blame(problem) }
+      report_skipped(lines.blame(problem))
       skipped += 1
     }
   }
@@ -160,47 +154,6 @@ fn report_skipped(bad: BadLine) {
   if Stderr.write("{bad.message()}\n") is :failed(reason) {
     fail io.Error { path: "standard error", reason }
   }
-}
-
-fn records_of(arguments: [Text]) -> List<Record> {
-  var records = List<Record>()
-  for argument in arguments {
-    if argument == "-" {
-      var lines = streams.LineReader.new(system.no_limit)
-      while read_line(edit lines) {
-        for word in current_line(lines).words() {
-          records.push(input.parse_record(word)) catch problem {
-            fail BadLine { number: lines.number, problem }
-          }
-        }
-      }
-    } else {
-      records.push(input.parse_record(argument))
-    }
-  }
-
-  records
-}
-
-// Moves to the next line of standard input, or returns false at its end. The line has to be whole,
-// since one without a newline may be the start of another tag or number.
-fn read_line(edit lines: streams.LineReader) -> Bool {
-  has_line = lines.next(io.read_stdin_chunk) catch streams.LineTooLong(_) {
-    panic("lines have no limit")
-  }
-
-  if has_line and lines.line_with_ending().last() != '\n' {
-    fail BadLine { number: lines.number, problem: :unfinished_line }
-  }
-
-  has_line
-}
-
-const byte_order_mark = "\u{feff}"
-
-fn current_line(lines: streams.LineReader) -> [u8] {
-  line = lines.line()
-  if lines.number == 1 { line.strip_prefix(byte_order_mark) else line } else { line }
 }
 
 fn print_records(records: [Record]) {
