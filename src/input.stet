@@ -1,8 +1,7 @@
-// Reads tags, record numbers and batches as the user writes them.
+// Reads tags and record numbers as the user writes them, and the lines of standard input.
 import io
 import streams
 import system
-import ./deltas { Change, Delta }
 import ./records { Record }
 import ./tags { Tag }
 
@@ -11,10 +10,6 @@ pub table Problem | message: LogLine {
   bad_record      | "a record is a whole number from 0 to 18446744073709551615"
   bad_change      | "expected +RECORD TAG or -RECORD TAG"
   unfinished_line | "the input doesn't end with a newline, so it may have been cut short"
-  no_group        | "a search needs a tag that isn't after --not"
-  misplaced_or    | "--or has to come directly after a tag of its group"
-  bad_number      | "N is a whole number from 0 to 18446744073709551615"
-  repeated_option | "only --and, --or and --not can be given more than once"
 }
 
 pub data BadLine { number: Int, problem: Problem }
@@ -71,38 +66,4 @@ pub fn Lines.current(self) -> [u8] {
 // Returns the problem as one of the current line's.
 pub fn Lines.blame(self, problem: Problem) -> BadLine {
   BadLine { number: @reader.number, problem }
-}
-
-// Changes to any number of tags. Each tag's are in the order that they were given.
-pub type Batch { changes: Map<Tag, List<Change>> }
-
-pub fn Batch.new() -> Batch { Batch { changes: Map() } }
-
-// Reads a line such as "+7 red" or "-12 dark blue".
-pub fn Batch.add_line(edit self, line: [u8]) {
-  // A bad line has no effect, so a batch can go on without it. An empty line isn't bad.
-  claim if fails or line.is_empty() { identical(self, old self) }
-  claim if line.is_empty() { succeeds }
-
-  if line.is_empty() { return }
-  (head, some(rest)) = line.cut(' ') else fail Problem.bad_change
-  if not (head.starts_with("+") or head.starts_with("-")) { fail Problem.bad_change }
-
-  change = Change { record: parse_record(head[1..]), is_add: head.starts_with("+") }
-  @changes.get_or_insert(parse_tag(rest), []).push(change)
-}
-
-pub fn Batch.into_deltas(take self) -> Map<Tag, Delta> {
-  claim every tag: Tag { result.has(tag) == (old @changes).has(tag) }
-  claim every tag, changes in old @changes {
-    every record: Record, was_tagged: Bool {
-      result.get(tag) is some(delta)
-        and delta.leaves_tagged(record, was_tagged)
-          == deltas.is_tagged_after(changes, record, was_tagged)
-    }
-  }
-
-  var by_tag = Map<Tag, Delta>()
-  for tag, changes in take @changes { by_tag[tag] = Delta.of(changes) }
-  by_tag
 }

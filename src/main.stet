@@ -5,6 +5,7 @@ import file_details
 import io
 import system
 import ./audit
+import ./batches
 import ./deltas { Delta }
 import ./index
 import ./input { BadLine, Problem, records_of, tag_of }
@@ -29,7 +30,14 @@ claim never uses io.Folder.remove except [journal.Journal.commit, journal.Leftov
 
 // Standard error only gets a command's failure and its skipped lines. The library's locks write
 // there too, but only in a wait that has no end.
-claim never uses Log except [io.report, cli.report, report_skipped, io.File.lock, io.Folder.lock]
+claim never uses Log except [
+  io.report,
+  cli.report,
+  batches.report_skipped,
+  io.File.lock,
+  io.Folder.lock,
+]
+
 claim before io.File.lock(_, wait, _) { wait < forever }
 claim before io.Folder.lock(_, wait, _) { wait < forever }
 
@@ -37,7 +45,8 @@ claim before io.Folder.lock(_, wait, _) { wait < forever }
 claim before io.File.lock(_, _, _) { turns.wait returned _ }
 
 // Files are only reached through an open folder, and never by a path, which may have come to name
-// another index. None is read whole, since it may be larger than the memory that's left.
+// another index. No call reads a whole file at once, so a change can finish a journal that's larger
+// than the memory that's left. A search still loads all of a journal's pages, one after another.
 claim never uses files except [
   io.make_folders,
   io.Folder.open_to_edit,
@@ -91,7 +100,7 @@ fn run(folder: Path, command: Command) {
     :init => pager.create(folder)
     :add(tag, words) => change_tag(folder, tag_of(tag), Delta.new(records_of(words), []))
     :remove(tag, words) => change_tag(folder, tag_of(tag), Delta.new([], records_of(words)))
-    :batch(options) => run_batch(folder, options.skip_bad)
+    :batch(options) => batches.run(folder, options.skip_bad)
     :find(terms) => {
       query = queries.parse(terms)
       answer = index.find(folder, query)
@@ -117,43 +126,6 @@ fn change_tag(folder: Path, take tag: Tag, take delta: Delta) {
   var changes = Map<Tag, Delta>()
   changes[tag] = delta
   index.change(folder, changes)
-}
-
-fn run_batch(folder: Path, skips_bad: Bool) {
-  // The count is that of the reports that were written. It's only printed after the change.
-  claim if succeeds and skips_bad { io.printed() == "skipped {Stderr.write.calls.size}\n".bytes }
-  claim before index.change(_, _) {
-    every Stderr.write(_) returned outcome { outcome is :done }
-  }
-
-  claim before Stdout.write(_) { skips_bad and index.change returned _ }
-
-  // Each bad line has one report, and without the option none is skipped.
-  claim before index.change(_, _) {
-    Stderr.write.calls.size == input.Batch.add_line.calls.count(call => call.result is none)
-      and (skips_bad or input.Batch.add_line never failed _)
-  }
-
-  var batch = input.Batch(), lines = input.Lines(), skipped = 0
-  while lines.advance() {
-    invariant skipped == Stderr.write.calls.size
-
-    batch.add_line(lines.current()) catch problem {
-      if not skips_bad { fail lines.blame(problem) }
-      report_skipped(lines.blame(problem))
-      skipped += 1
-    }
-  }
-
-  index.change(folder, batch.into_deltas())
-  if skips_bad { io.with_stdout(add => add("skipped {skipped}\n")) }
-}
-
-// The log would lose a report in silence, as on a full disk, and the count would then be wrong.
-fn report_skipped(bad: BadLine) {
-  if Stderr.write("{bad.message()}\n") is :failed(reason) {
-    fail io.Error { path: "standard error", reason }
-  }
 }
 
 fn print_records(records: [Record]) {
@@ -188,6 +160,7 @@ fn main() -> u8 {
       journal.Unfinished(e) => io.report(1, "tagindex: {e}")
       pager.NoIndex(e) => io.report(1, "tagindex: {e}")
       Problem(problem) => io.report(2, "tagindex: {problem.message}")
+      queries.BadQuery(problem) => io.report(2, "tagindex: {problem.message}")
       BadLine(bad) => io.report(2, bad.message())
       Damaged(e) => io.report(3, "tagindex: {e}")
     }

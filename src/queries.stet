@@ -1,6 +1,6 @@
 // What a search asks for, and how that's written on the command line.
 import cli { AnyText }
-import ./input { Problem, tag_of }
+import ./input { tag_of }
 import ./orders { Order }
 import ./records { Record, Span, no_numbers }
 import ./tags { Tag }
@@ -79,6 +79,13 @@ pub fn Query.span(self) -> Span {
   }
 }
 
+pub table BadQuery | message: LogLine {
+  no_group         | "a search needs a tag that isn't after --not"
+  misplaced_or     | "--or has to come directly after a tag of its group"
+  bad_number       | "N is a whole number from 0 to 18446744073709551615"
+  repeated_option  | "only --and, --or and --not can be given more than once"
+}
+
 pub fn parse(terms: [Term]) -> Query {
   var query = Query { groups: [] }, is_in_group = false
   for term in terms {
@@ -86,19 +93,19 @@ pub fn parse(terms: [Term]) -> Query {
       :plain(word) => query.groups.push([tag_of(word)])
       :group(word) => query.groups.push([tag_of(word.text())])
       :alternative(word) => {
-        if not is_in_group { fail Problem.misplaced_or }
+        if not is_in_group { fail BadQuery.misplaced_or }
         query.groups[query.groups.size - 1].push(tag_of(word.text()))
       }
       :without(word) => query.excluded.push(tag_of(word.text()))
       :after(word) => set_number(edit query.after, word)
       :before(word) => set_number(edit query.before, word)
       :reverse => {
-        if query.order is :falling { fail Problem.repeated_option }
+        if query.order is :falling { fail BadQuery.repeated_option }
         query.order = :falling
       }
       :limit(word) => set_number(edit query.limit, word)
       :count => {
-        if query.only_counts { fail Problem.repeated_option }
+        if query.only_counts { fail BadQuery.repeated_option }
         query.only_counts = true
       }
     }
@@ -106,11 +113,11 @@ pub fn parse(terms: [Term]) -> Query {
     is_in_group = term is :plain(_) | :group(_) | :alternative(_)
   }
 
-  if query.groups.is_empty() { fail Problem.no_group }
+  if query.groups.is_empty() { fail BadQuery.no_group }
   query
 }
 
 fn set_number(edit option: u64?, word: Str) {
-  if option is not none { fail Problem.repeated_option }
-  option = word.to_u64() else fail Problem.bad_number
+  if option is not none { fail BadQuery.repeated_option }
+  option = word.to_u64() else fail BadQuery.bad_number
 }
