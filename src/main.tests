@@ -6,9 +6,12 @@ import server/scenarios {
   start_command, write_file,
 }
 
+// Runs a scene on a machine that has no files.
+fn with_machine(scene: fn()) { scenarios.run(main, autostart: false, scene) }
+
 // Runs a scene on a machine that has an empty index in the folder "idx".
 fn with_index(scene: fn()) {
-  scenarios.run(main, autostart: false, () => {
+  with_machine(() => {
     expect output_of("init") == ""
     scene()
   })
@@ -23,11 +26,12 @@ fn output_of(command: Str, input: Str = "") -> Text {
 
 fn change(command: Str, input: Str = "") { expect output_of(command, input) == "" }
 
-// Returns the numbers from `first` to `last`, one on each line.
-fn lines(first: Int, last: Int, step: Int = 1) -> Text {
-  var text = ""
-  for number in first..=last by step { text.add("{number}\n") }
-  text
+// Returns the numbers, one on each line.
+fn lines_of(numbers: [Int]) -> Text { numbers.map(number => "{number}\n").join("") }
+
+// Returns a line for each number from `first` to `last`.
+fn lines(first: Int, last: Int) -> Text {
+  lines_of(List.filled_by(last - first + 1, i => first + i))
 }
 
 fn failure(exit_code: Int, message: Str) -> CommandResult {
@@ -601,10 +605,10 @@ test "damage to any page is reported, and never gives a wrong answer" with scena
   })
 }
 
-// Returns the file with one page put back as it was.
-fn with_old_page(current: [u8], earlier: [u8], page: Int) -> List<u8> {
+// Returns the file with one of its pages taken from another.
+fn with_page_of(current: [u8], other: [u8], page: Int) -> List<u8> {
   (start, end) = (page * 4096, (page + 1) * 4096)
-  concat([current[..start], earlier[start..end], current[end..]])
+  concat([current[..start], other[start..end], current[end..]])
 }
 
 test "an older copy of the header or of the pending page is reported" with scenarios {
@@ -612,7 +616,7 @@ test "an older copy of the header or of the pending page is reported" with scena
     empty = pages_file()
     change("add a 1")
     if each(true, false) { change("drain") }
-    write_file("idx/pages", with_old_page(pages_file(), empty, page: each(0, 1)))
+    write_file("idx/pages", with_page_of(pages_file(), empty, page: each(0, 1)))
     for command in ["find a", "show", "check", "add a 2", "drain", "init"] {
       expect run_command("idx {command}") == failure(3, "the index is damaged at page 1")
     }
@@ -656,7 +660,7 @@ test "an older copy of a list's page is reported, though its count is the same" 
     change("add a 500")
     change("drain")
 
-    write_file("idx/pages", with_old_page(pages_file(), earlier, page: 2))
+    write_file("idx/pages", with_page_of(pages_file(), earlier, page: 2))
     expect run_command("idx find a") == failure(3, "the index is damaged at page 2")
     expect run_command("idx check") == failure(3, "the index is damaged at page 2")
   })
@@ -688,7 +692,7 @@ test "a page from another index is reported, though both had as many changes" wi
     }
 
     other = read_file_bytes("other/pages") else panic("there's no other index")
-    write_file("idx/pages", with_old_page(pages_file(), other, page: 2))
+    write_file("idx/pages", with_page_of(pages_file(), other, page: 2))
     expect run_command("idx find a") == failure(3, "the index is damaged at page 2")
   })
 }
@@ -722,12 +726,10 @@ fn numbers_of(start: Int, run: Run) -> List<Int> {
   List.filled_by(run.count, i => start + i * run.gap)
 }
 
-fn text_of(numbers: [Int]) -> Text { numbers.map(number => "{number}\n").join("") }
-
 fn Step.run(self) {
   match self {
-    :add(color, start, run) => change("add {color.name} -", text_of(numbers_of(start, run)))
-    :remove(color, start, run) => change("remove {color.name} -", text_of(numbers_of(start, run)))
+    :add(color, start, run) => change("add {color.name} -", lines_of(numbers_of(start, run)))
+    :remove(color, start, run) => change("remove {color.name} -", lines_of(numbers_of(start, run)))
     :drain => change("drain")
   }
 }
@@ -749,7 +751,7 @@ test "searches agree with plain sets after every step" (steps: Steps) with scena
       for search in ["red", "green", "blue", "red green", "blue green red"] {
         names = search.words().list()
         expected = model[names[0]].filter(number => names.all(name => model[name].has(number)))
-        expect output_of("find {search}") == text_of(expected.keys().sorted())
+        expect output_of("find {search}") == lines_of(expected.keys().sorted())
       }
     }
 
@@ -860,7 +862,7 @@ test "an older copy of any page is reported, and never gives a wrong answer" wit
     answers = searches.map(search => run_command(search))
 
     for page in 0..earlier.size / 4096 {
-      mixed = with_old_page(current, earlier, page)
+      mixed = with_page_of(current, earlier, page)
       write_file("idx/pages", mixed)
       expect run_command("idx check").exit_code == if mixed == current { 0 } else { 3 }
       for at, search in searches {
@@ -978,9 +980,7 @@ test "wherever a change stops, no file has a permission that the pages lack" wit
 }
 
 test "whatever fails, init can be run again" with scenarios {
-  scenarios.run(main, autostart: false, () => check_all_or_nothing("idx init", reads: [
-    "idx check",
-  ]))
+  with_machine(() => check_all_or_nothing("idx init", reads: ["idx check"]))
 }
 
 fn expect_drain_not_to_show(commands: [Text]) {
@@ -1001,12 +1001,12 @@ test "whatever fails in a drain, searches give the same records" with scenarios 
 }
 
 // Only four of these tags fit in a node, or in the pending area.
-fn wide_tag(number: Int) -> Text { number.zero_pad(2).pad_end(900, 'x') }
+fn long_tag(number: Int) -> Text { number.zero_pad(2).pad_end(900, 'x') }
 
 // Returns a batch that gives record 1 to these tags, or takes it off them.
-fn wide_batch(sign: Str, first: Int, last: Int) -> Text {
+fn long_tags_batch(sign: Str, first: Int, last: Int) -> Text {
   var text = ""
-  for number in first..=last { text.add("{sign}1 {wide_tag(number)}\n") }
+  for number in first..=last { text.add("{sign}1 {long_tag(number)}\n") }
   text
 }
 
@@ -1014,7 +1014,7 @@ fn directory_levels() -> Int {
   Int(pager.open("idx", :search).directory()?.height else 0) + 1
 }
 
-// A batch that adds or removes the wide tags from `first` to `last`, on an index that has those
+// A batch that adds or removes the long tags from `first` to `last`, on an index that has those
 // from 1 to `stored`. It takes the tree of tags from `levels` to `new_levels`.
 table Reshape | stored: Int | sign: Str | first: Int | last: Int | levels: Int | new_levels: Int {
   waits       | 6           | "+"       | 7          | 8         | 2           | 2
@@ -1024,19 +1024,19 @@ table Reshape | stored: Int | sign: Str | first: Int | last: Int | levels: Int |
   collapses   | 21          | "-"       | 2          | 21        | 3           | 1
 }
 
-fn with_wide_index(count: Int, scene: fn()) {
+fn with_long_tags(count: Int, scene: fn()) {
   with_index(() => {
-    change("batch", wide_batch("+", 1, count))
+    change("batch", long_tags_batch("+", 1, count))
     change("drain")
     scene()
   })
 }
 
-fn Reshape.input(self) -> Text { wide_batch(@sign, @first, @last) }
+fn Reshape.input(self) -> Text { long_tags_batch(@sign, @first, @last) }
 
 test "a batch splits and merges the tree of tags" with scenarios {
   batch = each(Reshape.all)
-  with_wide_index(batch.stored, () => {
+  with_long_tags(batch.stored, () => {
     expect directory_levels() == batch.levels
     change("batch", batch.input())
     expect directory_levels() == batch.new_levels
@@ -1047,19 +1047,19 @@ test "whatever fails, a batch that reshapes the tree of tags is all or nothing" 
   set_time_limit(120s)
   batch = each(Reshape.all)
   reads = [
-    "idx find {wide_tag(1)} {wide_tag(batch.first)}",
-    "idx find {wide_tag(batch.last)}",
+    "idx find {long_tag(1)} {long_tag(batch.first)}",
+    "idx find {long_tag(batch.last)}",
     "idx show",
     "idx check",
   ]
 
-  with_wide_index(batch.stored, () => check_all_or_nothing("idx batch", batch.input(), reads))
+  with_long_tags(batch.stored, () => check_all_or_nothing("idx batch", batch.input(), reads))
 }
 
 test "whatever fails, a batch that skips lines is all or nothing, and has no count unless it's made"
     with scenarios {
   set_time_limit(120s)
-  input = "+1 a\nbad\n+1 b\n" + each("", wide_batch("+", 1, 5))
+  input = "+1 a\nbad\n+1 b\n" + each("", long_tags_batch("+", 1, 5))
   with_index(() => if each(true, false) {
     check_all_or_nothing("idx batch --skip-bad", input, reads: ["idx show", "idx check"])
   } else {
@@ -1079,11 +1079,12 @@ test "whatever fails, a batch that skips lines is all or nothing, and has no cou
 test "whatever fails in a drain that splits or merges the tree of tags, searches are the same"
     with scenarios {
   set_time_limit(120s)
-  (stored, batch, levels) = each((4, wide_batch("+", 5, 6), 2), (6, wide_batch("-", 2, 5), 1))
-  with_wide_index(stored, () => {
+  (stored, batch, levels) =
+    each((4, long_tags_batch("+", 5, 6), 2), (6, long_tags_batch("-", 2, 5), 1))
+  with_long_tags(stored, () => {
     change("batch", batch)
     expect directory_levels() != levels
-    expect_drain_not_to_show(List.filled_by(6, i => "idx find {wide_tag(i + 1)}"))
+    expect_drain_not_to_show(List.filled_by(6, i => "idx find {long_tag(i + 1)}"))
     expect directory_levels() == levels
   })
 }
@@ -1107,9 +1108,9 @@ test "two commands at once act as if one ran after the other" with scenarios {
 
 test "a batch that splits the tree of tags can run beside another command" with scenarios {
   set_time_limit(120s)
-  other = each("idx find {wide_tag(1)} {wide_tag(9)}", "idx remove {wide_tag(9)} 1", "idx check")
-  batch = wide_batch("+", 5, 9)
-  with_wide_index(4, () => if each(true, false) {
+  other = each("idx find {long_tag(1)} {long_tag(9)}", "idx remove {long_tag(9)} 1", "idx check")
+  batch = long_tags_batch("+", 5, 9)
+  with_long_tags(4, () => if each(true, false) {
     check_concurrent("idx batch", other, reads: ["idx show"], first_input: batch)
   } else {
     check_concurrent(other, "idx batch", reads: ["idx show"], second_input: batch)
@@ -1121,7 +1122,7 @@ test "a search sees a record that's moving between tags as of one moment" with s
   search = each("here --or there", "here there --count")
 
   // The longer batch drains too.
-  batch = "-7 here\n+7 there\n" + each("", wide_batch("+", 1, 5))
+  batch = "-7 here\n+7 there\n" + each("", long_tags_batch("+", 1, 5))
   with_index(() => {
     change("add here 7")
     change("drain")
@@ -1142,14 +1143,20 @@ test "two batches that skip lines act as if one ran after the other" with scenar
 }
 
 test "two runs of init at once make one index" with scenarios {
-  scenarios.run(main, autostart: false, () => check_concurrent("idx init", "idx init"))
+  with_machine(() => check_concurrent("idx init", "idx init"))
+}
+
+// This stands for a long search or a long change, until it's unlocked or dropped.
+fn hold_index(access: turns.Access) -> io.File {
+  file = if access is :search { io.open("idx/pages") } else { io.open_to_write("idx/pages") }
+  file.lock(shared: access is :search)
+  file
 }
 
 test "a change that's waiting goes before the searches that come after it" with scenarios {
   with_index(() => {
-    // This stands for a long search. More of them could share its lock without end.
-    reading = io.open("idx/pages")
-    reading.lock(shared: true)
+    // More searches could share this one's lock without end.
+    reading = hold_index(:search)
     expect output_of("find a") == ""
 
     add = start_command("idx add a 1")
@@ -1163,16 +1170,9 @@ test "a change that's waiting goes before the searches that come after it" with 
   })
 }
 
-// This stands for a long change, until it's dropped.
-fn hold_index() -> io.File {
-  file = io.open_to_write("idx/pages")
-  file.lock()
-  file
-}
-
 test "changes that have waited for long aren't overtaken by one that has just come" with scenarios {
   with_index(() => {
-    busy = hold_index()
+    busy = hold_index(:change)
     adds = List.filled_by(6, record => start_command("idx add a {record}"))
     expect adds[0].wait_for_exit(5s) is none
     remove = start_command("idx remove a 0 1 2 3 4 5")
@@ -1213,7 +1213,7 @@ test "commands take their turns as they came, and one that's killed holds nobody
 ) with scenarios {
   set_time_limit(120s)
   with_index(() => {
-    busy = hold_index()
+    busy = hold_index(:change)
     var commands = List<scenarios.HostProcess>()
     for number, arrival in arrivals {
       commands.push(arrival.errand.start(number))
@@ -1230,11 +1230,11 @@ test "commands take their turns as they came, and one that's killed holds nobody
       expect commands[number].wait_for_exit(1s) == if arrival.is_killed { 137 } else { 0 }
       if arrival.is_killed { continue }
       if arrival.errand is :change { seen.push(number) }
-      if arrival.errand is :search { expect commands[number].stdout() == text_of(seen) }
+      if arrival.errand is :search { expect commands[number].stdout() == lines_of(seen) }
     }
 
-    expect output_of("find seen") == text_of(seen)
-    expect output_of("find last") == text_of(seen.last_items(1))
+    expect output_of("find seen") == lines_of(seen)
+    expect output_of("find last") == lines_of(seen.last_items(1))
   })
 }
 
@@ -1256,7 +1256,7 @@ test "a search in line doesn't wait for the searches that are ahead of it" with 
 
 test "a batch that has to wait has only its reports on standard error" with scenarios {
   with_index(() => {
-    busy = hold_index()
+    busy = hold_index(:change)
     batch = start_command("idx batch --skip-bad", piped_input: "+1 a\nbad\n".bytes)
     expect batch.wait_for_exit(15s) is none
 
@@ -1271,12 +1271,12 @@ type Obstacle = line | file | folder
 test "every command waits in silence, however long and for whatever" with scenarios {
   set_time_limit(120s)
   obstacle = each(Obstacle.all)
-  scenarios.run(main, autostart: false, () => {
+  with_machine(() => {
     io.make_folders("idx")
     if obstacle is not :folder { change("init") }
     busy = (
       if obstacle is :line { some(pager.open("idx", :change)) } else { none },
-      if obstacle is :file { some(hold_index()) } else { none },
+      if obstacle is :file { some(hold_index(:change)) } else { none },
       if obstacle is :folder { some(io.lock("idx/")) } else { none },
     )
 
@@ -1294,7 +1294,7 @@ test "every command waits in silence, however long and for whatever" with scenar
 
 // Otherwise a slow one could empty an index that another had made and filled meanwhile.
 test "init waits until it has the folder to itself" with scenarios {
-  scenarios.run(main, autostart: false, () => {
+  with_machine(() => {
     io.make_folders("idx")
     other = io.lock("idx/", shared: true)
     init = start_command("idx init")
@@ -1312,8 +1312,7 @@ test "a change that's under way leaves alone an index that takes its folder's na
     expect run_command("next add red 2") == CommandResult {}
 
     // The change has opened its index, and is waiting for a long search.
-    reading = io.open("idx/pages")
-    reading.lock(shared: true)
+    reading = hold_index(:search)
     add = start_command("idx add blue 3")
     expect add.wait_for_exit(1s) is none
 
