@@ -5,6 +5,8 @@ import server/scenarios {
   CommandResult, check_all_or_nothing, check_concurrent, power_loss, read_file_bytes, run_command,
   start_command, write_file,
 }
+import ./end_to_end/bad_input { bad_change }
+import ./end_to_end/skipping { run_skipping, skipping }
 
 // Runs a scene on a machine that has no files.
 fn with_machine(scene: fn()) { scenarios.run(main, autostart: false, scene) }
@@ -53,7 +55,7 @@ test "tags are added, removed and intersected" with scenarios {
   })
 }
 
-fn pages_file() -> List<u8> { read_file_bytes("idx/pages") else panic("there's no index") }
+pub fn pages_file() -> List<u8> { read_file_bytes("idx/pages") else panic("there's no index") }
 
 test "a small change only touches the first two pages, and a drain doesn't show" with scenarios {
   with_index(() => {
@@ -152,238 +154,8 @@ test "a batch changes several tags, and a record's last change counts" with scen
   })
 }
 
-const bad_record = "a record is a whole number from 0 to 18446744073709551615"
-pub const bad_tag = "a tag is 1 to 1,000 bytes of UTF-8, with no control characters"
-
-test "a command with any bad input changes nothing" with scenarios {
-  with_index(() => {
-    for word in ["x", "-1", "+1", "1.5", "''", "18446744073709551616"] {
-      expect run_command("idx add a 1 {word}") == failure(2, bad_record)
-    }
-
-    expect run_command("idx add a -", input: "1\n2x\n") == failure(2, "line 2: {bad_record}")
-    for line in ["1 a", "+1", " +1 a"] {
-      expect run_command("idx batch", input: "+1 a\n{line}\n")
-        == failure(2, "line 2: expected +RECORD TAG or -RECORD TAG")
-    }
-
-    expect run_command("idx batch", input: "+ a\n") == failure(2, "line 1: {bad_record}")
-    expect run_command("idx batch", input: "+1 \n") == failure(2, "line 1: {bad_tag}")
-    expect run_command("idx add '' 1") == failure(2, bad_tag)
-    expect run_command("idx find {"a".repeat(1001)}") == failure(2, bad_tag)
-    expect run_command("idx add a").exit_code == 2 and run_command("idx find").exit_code == 2
-    expect output_of("find a") == ""
-  })
-}
-
 // Returns what a search prints, with a space in place of each line's end but the last.
 pub fn found_by(search: Str) -> Text { output_of("find {search}").lines().join(" ") }
-
-const unfinished_line = "the input doesn't end with a newline, so it may have been cut short"
-
-test "input that stops in the middle of a line changes nothing" with scenarios {
-  with_index(() => {
-    expect run_command("idx batch", input: "+22 sunset\n+23 gold")
-      == failure(2, "line 2: {unfinished_line}")
-    expect run_command("idx add photo 7 -", input: "100\n20")
-      == failure(2, "line 2: {unfinished_line}")
-
-    change("batch", "")
-    change("batch", "+24 sunset\r\n\n+23 golden hour\n")
-    for (command, input) in [("remove sunset -", "24"), ("batch", "-23 golden hour\r")] {
-      expect run_command("idx {command}", input: input) == failure(2, "line 1: {unfinished_line}")
-    }
-
-    expect output_of("show").lines()
-      == ["golden hour: nothing stored; pending +1 -0", "sunset: nothing stored; pending +1 -0"]
-  })
-}
-
-test "wherever input is cut, it's only taken if that's between lines" with scenarios {
-  (command, text) = each(
-    ("batch", "+22 très\r\n\n-1 a\n+23 golden hour\n"),
-    ("add a 7 -", "100 200\r\n\n 300 \n"),
-    ("remove a - 2", "1\r\n\r\n10\n"),
-  )
-
-  whole = concat([each("", "\u{feff}"), text])
-  with_index(() => {
-    change("add a 1 2")
-    for size in 0..=whole.size {
-      (input, files) = (whole[..size], index_files())
-      result = run_command("idx {command}", input: input)
-      if input.is_empty() or input.ends_with("\n") {
-        expect result == CommandResult {}
-      } else {
-        expect result == failure(2, "line {input.split('\n').count()}: {unfinished_line}")
-        expect index_files() == files
-      }
-    }
-  })
-}
-
-test "a bad line is reported before an unfinished one that follows it" with scenarios {
-  with_index(() => {
-    expect run_command("idx add a -", input: "1\nx\n3") == failure(2, "line 2: {bad_record}")
-    expect run_command("idx batch", input: "+1 \n+2 a") == failure(2, "line 1: {bad_tag}")
-  })
-}
-
-test "a line that arrives in pieces isn't unfinished" with scenarios {
-  with_index(() => {
-    add = start_command("idx add a -")
-    for byte in "\u{feff}100\r\n200\n".bytes {
-      add.type_bytes([byte])
-      expect add.wait_for_exit(1s) is none
-    }
-
-    add.close_input()
-    expect add.wait_for_exit(1s) == 0 and output_of("find a") == "100\n200\n"
-  })
-}
-
-const bad_change = "expected +RECORD TAG or -RECORD TAG"
-
-fn run_skipping(input: [u8]) -> CommandResult { run_command("idx batch --skip-bad", input: input) }
-
-// Returns the result of a batch that skips the lines with these numbers, for these reasons.
-fn skipping(bad: [(Int, Str)]) -> CommandResult {
-  CommandResult {
-    stdout: "skipped {bad.size}\n",
-    stderr: bad.map(((number, reason)) => "tagindex: line {number}: {reason}\n").join(""),
-  }
-}
-
-test "with --skip-bad, a batch reports and counts its bad lines, and makes the others"
-    with scenarios {
-  with_index(() => {
-    expect run_skipping("+1 cat\n+x cat\n+2 cat\n\n+3 a\tb\n+2 dog\n")
-      == skipping([(2, bad_record), (5, bad_tag)])
-    expect run_command("idx batch", input: "+9 cat\n+x cat\n") == failure(2, "line 2: {bad_record}")
-    expect run_skipping("record tag\n \n-2\n+7 \n")
-      == skipping([(1, bad_change), (2, bad_change), (3, bad_change), (4, bad_tag)])
-    expect run_skipping(
-      "+4 cat\r\n-1 cat\r\n-4\r\n\r\n-18446744073709551616 cat\r\n+18446744073709551615 cat\r\n"
-    ) == skipping([(3, bad_change), (5, bad_record)])
-
-    for input in ["-2 dog\n+5 dog\n", "", "\u{feff}\n\r\n"] {
-      expect run_skipping(input) == CommandResult { stdout: "skipped 0\n" }
-    }
-
-    expect output_of("find cat") == "2\n4\n18446744073709551615\n"
-    expect output_of("show")
-      == "cat: nothing stored; pending +3 -1\ndog: nothing stored; pending +1 -1\n"
-  })
-}
-
-// A line of a generated batch. Most of the bad ones are close to a change that would show.
-table Line    | sign: Str | rest: Str              | reason: Str {
-  adds        | "+"       | " a"                   | ""
-  removes     | "-"       | " a"                   | ""
-  adds_other  | "+"       | " très grand"          | ""
-  no_sign     | ""        | " a"                   | bad_change
-  indented    | " +"      | " a"                   | bad_change
-  no_tag      | "-"       | ""                     | bad_change
-  two_signs   | "+-"      | " unused"              | bad_record
-  huge_record | "+1"      | "000000000000000000 a" | ""
-  over_limit  | "+2"      | "000000000000000000 a" | bad_record
-  empty_tag   | "+"       | " "                    | bad_tag
-  tab         | "-"       | " a\t"                 | bad_tag
-  inner_cr    | "+"       | " a\r+1 b"             | bad_tag
-}
-
-type Digit = Int where 0 <= it <= 3
-
-// Each line has a digit between its sign and the rest. `none` is an empty line.
-type Lines = List<(Line, Digit)?> where it.size <= 12
-
-test "the index ends up as if the skipped lines hadn't been there" (given: Lines, has_cr: Bool)
-    with scenarios {
-  ending = if has_cr { "\r\n" } else { "\n" }
-  var input = "", good = "", bad = List<(Int, Str)>()
-  for at, entry in given {
-    some((line, record)) = entry else {
-      input.add(ending)
-      continue
-    }
-
-    text = "{line.sign}{record}{line.rest}{ending}"
-    input.add(text)
-    if line.reason.is_empty() { good.add(text) } else { bad.push((at + 1, line.reason)) }
-  }
-
-  with_index(() => {
-    change("add a 1 2")
-    before = pages_file()
-    change("batch", good)
-    expected = index_files()
-
-    write_file("idx/pages", before)
-    expect run_skipping(input) == skipping(bad)
-    expect index_files() == expected
-  })
-}
-
-test "a line of any bytes or length is skipped by itself" with scenarios {
-  with_index(() => {
-    longest = "x".repeat(1000)
-    input = concat([
-      "\u{feff}record,tag\n+1 caf",
-      [0xe9],
-      "\n+2 {longest}\n-2 {longest}x\n+3 {longest.repeat(200)}\n",
-      [0, 0xff],
-      "\n\u{feff}-2 {longest}\n+4 {longest}\n",
-    ])
-
-    expect run_skipping(input) == skipping([
-      (1, bad_change),
-      (2, bad_tag),
-      (4, bad_tag),
-      (5, bad_tag),
-      (6, bad_change),
-      (7, bad_change),
-    ])
-    expect output_of("show") == "{longest}: nothing stored; pending +2 -0\n"
-  })
-}
-
-test "a batch that fails prints no count, and says why after its reports" with scenarios {
-  with_index(() => {
-    (input, report) = ("+1 a\n+x a\n", "line 2: {bad_record}\ntagindex:")
-    expect run_command("other batch --skip-bad", input: input)
-      == failure(1, "{report} there's no index there (make one with `init`)")
-
-    write_file("idx/pages", pages_file()[..4096])
-    expect run_skipping(input) == failure(3, "{report} the index is damaged at page 1")
-  })
-}
-
-test "--skip-bad doesn't skip an unfinished line, whatever it holds" with scenarios {
-  with_index(() => {
-    files = index_files()
-    for last in ["+2 gold", "+2", "+x a", " ", "\r"] {
-      expect run_skipping("+1 a\n+x a\n{last}")
-        == failure(2, "line 2: {bad_record}\ntagindex: line 3: {unfinished_line}")
-      expect index_files() == files
-    }
-
-    expect run_skipping("+7 late\n+x late\n+8 late")
-      == failure(2, "line 2: {bad_record}\ntagindex: line 3: {unfinished_line}")
-    expect found_by("late --count") == "0"
-  })
-}
-
-test "only batch has --skip-bad, and its help says so" with scenarios {
-  with_index(() => {
-    for command in ["add", "remove"] {
-      result = run_command("idx {command} a - --skip-bad", input: "1\n")
-      expect result.exit_code == 2 and result.stdout == ""
-    }
-
-    expect output_of("show") == "" and output_of("batch --help").contains("\n  --skip-bad ")
-    expect output_of("--help").contains("--skip-bad")
-  })
-}
 
 test "only init makes an index, and it keeps one that's there" with scenarios {
   with_index(() => {
@@ -710,7 +482,7 @@ const every_command: List<Text> = [
   "init", "add grows 7", "remove grows 7", "batch", "find grows", "show grows", "drain", "check",
 ]
 
-fn index_files() -> List<(Text, List<u8>)> {
+pub fn index_files() -> List<(Text, List<u8>)> {
   io.list_names("idx").map(name => (name, io.read("idx/{name}")))
 }
 

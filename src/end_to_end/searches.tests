@@ -1,6 +1,7 @@
 // The options of `find`, and the searches that it refuses.
 import server/scenarios { run_command }
-import ../main { bad_tag, change, failure, found_by, output_of, with_index }
+import ../main { change, failure, found_by, output_of, with_index }
+import ./bad_input { bad_tag }
 
 // Runs a scene on a few tagged photos, whose changes are either pending or drained.
 fn with_photos(scene: fn()) {
