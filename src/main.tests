@@ -1,11 +1,15 @@
 // These tests run the real main on a simulated machine.
-import crc
 import file_details
 import server/scenarios {
   CommandResult, check_all_or_nothing, check_concurrent, power_loss, read_file_bytes, run_command,
   start_command, write_file,
 }
 import ./end_to_end/bad_input { bad_change }
+import ./end_to_end/generated { Steps }
+import ./end_to_end/layouts { save_in_first_layout }
+import ./end_to_end/samples {
+  long_tag, long_tags_batch, make_busy, searches, with_busy_index, with_long_tags,
+}
 import ./end_to_end/skipping { run_skipping, skipping }
 
 // Runs a scene on a machine that has no files.
@@ -29,10 +33,10 @@ pub fn output_of(command: Str, input: Str = "") -> Text {
 pub fn change(command: Str, input: Str = "") { expect output_of(command, input) == "" }
 
 // Returns the numbers, one on each line.
-fn lines_of(numbers: [Int]) -> Text { numbers.map(number => "{number}\n").join("") }
+pub fn lines_of(numbers: [Int]) -> Text { numbers.map(number => "{number}\n").join("") }
 
 // Returns a line for each number from `first` to `last`.
-fn lines(first: Int, last: Int) -> Text {
+pub fn lines(first: Int, last: Int) -> Text {
   lines_of(List.filled_by(last - first + 1, i => first + i))
 }
 
@@ -310,59 +314,6 @@ test "a reader that goes away ends the tool with 141" with scenarios {
   })
 }
 
-// The steps of a generated run. The counts are on each side of the limits between forms.
-type Color = red | green | blue
-type Start = Int where 0 <= it <= 40
-
-table Run | count: Int | gap: Int {
-  one     | 1          | 1
-  few     | 17         | 2
-  dozens  | 33         | 3
-  sparse  | 700        | 1 << 50
-  long    | 2100       | 1
-  longest | 9000       | 1
-}
-
-type Step = add(Color, Start, Run) | remove(Color, Start, Run) | drain
-type Steps = List<Step> where it.size <= 12
-
-fn numbers_of(start: Int, run: Run) -> List<Int> {
-  List.filled_by(run.count, i => start + i * run.gap)
-}
-
-fn Step.run(self) {
-  match self {
-    :add(color, start, run) => change("add {color.name} -", lines_of(numbers_of(start, run)))
-    :remove(color, start, run) => change("remove {color.name} -", lines_of(numbers_of(start, run)))
-    :drain => change("drain")
-  }
-}
-
-test "searches agree with plain sets after every step" (steps: Steps) with scenarios {
-  set_time_limit(120s)
-  with_index(() => {
-    var model = Map.of(Color.all, color => (color.name, Set<Int>()))
-    for step in steps {
-      step.run()
-      match step {
-        :add(color, start, run) => model[color.name].extend(numbers_of(start, run))
-        :remove(color, start, run) => {
-          model[color.name] = model[color.name].difference(Set.of(numbers_of(start, run)))
-        }
-        :drain => {}
-      }
-
-      for search in ["red", "green", "blue", "red green", "blue green red"] {
-        names = search.words().list()
-        expected = model[names[0]].filter(number => names.all(name => model[name].has(number)))
-        expect output_of("find {search}") == lines_of(expected.keys().sorted())
-      }
-    }
-
-    expect output_of("check").starts_with("ok")
-  })
-}
-
 // A copy that's made in place, and is cut off, leaves one file's first pages and another's last.
 test "check only passes a file that was once the index, and no change shortens one" (steps: Steps)
     with scenarios {
@@ -386,74 +337,6 @@ test "check only passes a file that was once the index, and no change shortens o
     }
   })
 }
-
-// Gives an empty index a list in each form and a free page. Its next drain changes the form of
-// three lists, splits a leaf of a fourth and makes the file longer.
-fn make_busy() {
-  change("add grows -", lines(1, 32))
-  change("add shrinks -", lines(1, 40))
-  change("add fills -", lines(1, 4000))
-  change("add gone -", lines(1, 40))
-  change("add large -", lines(1, 8100))
-  change("drain")
-  change("remove gone -", lines(1, 40))
-  change("drain")
-
-  change("add grows 33")
-  change("remove shrinks -", lines(5, 35))
-  change("add fills -", lines(4001, 4100))
-  change("add large -", lines(8101, 8200))
-}
-
-fn with_busy_index(scene: fn()) {
-  with_index(() => {
-    make_busy()
-    scene()
-  })
-}
-
-// If this fails, see whether files that were saved earlier can still be read. If they can't, change
-// the signature in the header.
-test "the file's layout hasn't changed" with scenarios {
-  with_index(() => {
-    write_file("idx/pages", pager.empty_file(version: 0))
-    make_busy()
-    expect crc.crc32(0, pages_file()) == 4145177910
-  })
-}
-
-// Rewrites the index as it would have been saved before pages had versions.
-fn save_in_first_layout() {
-  io.sync("idx")  // Otherwise a power cut could bring back a journal in today's layout.
-  var file = pages_file()
-  header = concat(["tagindex 1\n", file[19..32]])
-  file[..4096].copy_from(pages.seal(0, 0, :header, header))
-  for number in 1..file.size / 4096 {
-    edit page = file[number * 4096..(number + 1) * 4096]
-    page.store_le32(0, crc.crc32c(crc.crc32c(0, u32(number).le_bytes()), page[4..]))
-  }
-
-  write_file("idx/pages", file)
-}
-
-test "a file in the first layout can still be searched and changed" with scenarios {
-  with_busy_index(() => {
-    reads = searches + ["idx show", "idx check"]
-    before = reads.map(command => run_command(command))
-    save_in_first_layout()
-    expect crc.crc32(0, pages_file()) == 3135501612  // This is what the first release saved.
-    expect reads.map(command => run_command(command)) == before
-    expect_drain_not_to_show(searches)
-  })
-}
-
-const searches: List<Text> = [
-  "idx find grows shrinks",
-  "idx find fills",
-  "idx find large",
-  "idx find grows --or fills large --not shrinks --before 4050 --reverse --limit 4030",
-  "idx find large --not fills --not shrinks --count",
-]
 
 test "an older copy of any page is reported, and never gives a wrong answer" with scenarios {
   with_busy_index(() => {
@@ -587,7 +470,7 @@ test "whatever fails, init can be run again" with scenarios {
   with_machine(() => check_all_or_nothing("idx init", reads: ["idx check"]))
 }
 
-fn expect_drain_not_to_show(commands: [Text]) {
+pub fn expect_drain_not_to_show(commands: [Text]) {
   before = commands.map(command => run_command(command))
   expect before.all(result => result.exit_code == 0)
   simulate(() => { _ = run_command("idx drain") })
@@ -604,16 +487,6 @@ test "whatever fails in a drain, searches give the same records" with scenarios 
   with_busy_index(() => expect_drain_not_to_show(searches))
 }
 
-// Only four of these tags fit in a node, or in the pending area.
-fn long_tag(number: Int) -> Text { number.zero_pad(2).pad_end(900, 'x') }
-
-// Returns a batch that gives record 1 to these tags, or takes it off them.
-fn long_tags_batch(sign: Str, first: Int, last: Int) -> Text {
-  var text = ""
-  for number in first..=last { text.add("{sign}1 {long_tag(number)}\n") }
-  text
-}
-
 fn directory_levels() -> Int {
   Int(pager.open("idx", :search).directory()?.height else 0) + 1
 }
@@ -626,14 +499,6 @@ table Reshape | stored: Int | sign: Str | first: Int | last: Int | levels: Int |
   splits_root | 16          | "+"       | 17         | 21        | 2           | 3
   merges      | 21          | "-"       | 2          | 20        | 3           | 2
   collapses   | 21          | "-"       | 2          | 21        | 3           | 1
-}
-
-fn with_long_tags(count: Int, scene: fn()) {
-  with_index(() => {
-    change("batch", long_tags_batch("+", 1, count))
-    change("drain")
-    scene()
-  })
 }
 
 fn Reshape.input(self) -> Text { long_tags_batch(@sign, @first, @last) }
