@@ -2,9 +2,10 @@
 import crc
 import io
 import server/scenarios { run_command, write_file }
-import ../main { expect_drain_not_to_show, pages_file, with_index }
+import ../main { pages_file, with_index }
 import ../pager
 import ../pages
+import ./crashes { expect_drain_not_to_show }
 import ./samples { make_busy, searches, with_busy_index }
 
 // If this fails, see whether files that were saved earlier can still be read. If they can't, change
