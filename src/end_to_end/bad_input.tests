@@ -4,9 +4,7 @@ import ../main { change, failure, index_files, output_of, with_index }
 
 pub const bad_record = "a record is a whole number from 0 to 18446744073709551615"
 pub const bad_tag = "a tag is 1 to 1,000 bytes of UTF-8, with no control characters"
-
 pub const bad_change = "expected +RECORD TAG or -RECORD TAG"
-
 pub const unfinished_line = "the input doesn't end with a newline, so it may have been cut short"
 
 test "a command with any bad input changes nothing" with scenarios {

@@ -27,6 +27,7 @@ pub fn with_busy_index(scene: fn()) {
   })
 }
 
+// Between them, these read every list of the busy index.
 pub const searches: List<Text> = [
   "idx find grows shrinks",
   "idx find fills",
