@@ -1,5 +1,6 @@
 import system { FakeDisk }
 import ./directory { Entry }
+import ./fixtures { new_file }
 import ./lists { Stored }
 import ./packing
 import ./pager { Pager }
@@ -9,8 +10,7 @@ with Fs, Disk, FileInfo, FileControl = FakeDisk.new()
 
 // Makes an index with a tag for each list that `build` returns. Its pages all have good checksums.
 fn make_index<E>(build: fn(edit Pager) -> List<Stored> fails E) {
-  pager.create("index")
-  var file = pager.open("index", :change)
+  var file = new_file()
   stored = build(edit file)
   directory.put(edit file, List.filled_by(stored.size, i => Entry {
     tag: i.zero_pad(3),

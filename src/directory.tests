@@ -1,5 +1,5 @@
 import system { FakeDisk }
-import ./pager
+import ./fixtures { new_file }
 import ./pages
 import ./records { Record }
 
@@ -18,8 +18,7 @@ type Batch = List<(u8, Record?)> where it.size <= 40
 type Batches = List<Batch> where it.size <= 8
 
 test "the directory agrees with a Map" (batches: Batches, probes: Batch) {
-  pager.create("index")
-  var file = pager.open("index", :change), model = Map<Tag, Record?>()
+  var file = new_file(), model = Map<Tag, Record?>()
   for batch in batches {
     changes = Map.of(batch, ((number, record)) => (tag_of(number), record))
     put(edit file, changes.keys().sorted().map(tag => entry_of(tag, changes[tag])))

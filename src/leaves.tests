@@ -1,14 +1,9 @@
 import system { FakeDisk }
 import ./deltas { Delta }
-import ./nodes { Item, Keyed }
+import ./fixtures { link_to_branch, link_to_leaf, new_file, root_above }
 import ./pager
 
 with Fs, Disk, FileInfo, FileControl = FakeDisk.new()
-
-fn new_file() -> Pager {
-  pager.create("index")
-  pager.open("index", :change)
-}
 
 // Reads every leaf, from one end or the other, and returns their records in rising order.
 fn walk(file: Pager, list: Stored, is_reversed: Bool) -> List<Record> {
@@ -32,15 +27,6 @@ test "a list's leaves span every number, and have its records, in every form" {
   expect walk(file, stored, is_reversed: each(false, true)) == list
 }
 
-// These make trees by hand, whose checksums are all good.
-fn leaf_of(edit file: Pager, named: Record, items: [Record]) -> Link {
-  Link { first_key: named.key(), page: file.add(:record_leaf, Record.encode(items)) }
-}
-
-fn branch_of(edit file: Pager, named: Record, links: [Link]) -> Link {
-  Link { first_key: named.key(), page: file.add(:branch, Link.encode(links)) }
-}
-
 // Returns a tree of three levels. Each leaf is given with the key that its link has.
 fn tree_of(
   edit file: Pager,
@@ -50,11 +36,11 @@ fn tree_of(
   var top = List<Link>()
   for (named, children) in branches {
     var links = List<Link>()
-    for (first, items) in children { links.push(leaf_of(edit file, first, items)) }
-    top.push(branch_of(edit file, named, links))
+    for (first, items) in children { links.push(link_to_leaf(edit file, first, items)) }
+    top.push(link_to_branch(edit file, named, links))
   }
 
-  :tree(count, Root { page: branch_of(edit file, 0, top).page, height: 2 })
+  :tree(count, root_above(edit file, top, height: 2))
 }
 
 fn sound_tree(edit file: Pager, count: Size = 7) -> Stored {

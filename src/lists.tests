@@ -1,12 +1,8 @@
 import system { FakeDisk }
+import ./fixtures { new_file }
 import ./pager
 
 with Fs, Disk, FileInfo, FileControl = FakeDisk.new()
-
-fn new_file() -> Pager {
-  pager.create("index")
-  pager.open("index", :change)
-}
 
 fn span(first: Int, count: Int, gap: Record = 1) -> List<Record> {
   List.filled_by(count, i => Record(first + i) * gap)

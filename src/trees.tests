@@ -1,16 +1,12 @@
 import system { FakeDisk }
+import ./fixtures { link_to_branch, link_to_leaf, new_file, root_above }
 import ./pager
 import ./records { Record }
 
 with Fs, Disk, FileInfo, FileControl = FakeDisk.new()
 
-fn new_file() -> Pager {
-  pager.create("index")
-  pager.open("index", :change)
-}
-
 // Only four of these fit in a node, so a few hundred make a tall tree.
-fn wide_item(number: u8) -> Link {
+fn long_item(number: u8) -> Link {
   Link { first_key: [number] + List.filled(999, u8(0)), page: 0 }
 }
 
@@ -31,7 +27,7 @@ test "a tree agrees with a set, and loses no page" (steps: Steps, probe: u8) {
   for step in [Step { is_add: true, first: 0, last: 255, stride: 2 }] + steps {
     var changes = List<Link>()
     for number in Int(step.first)..=Int(step.last) by step.stride {
-      changes.push(wide_item(u8(number)))
+      changes.push(long_item(u8(number)))
       if step.is_add { model.add(u8(number)) } else { model.retain(kept => kept != u8(number)) }
     }
 
@@ -44,7 +40,7 @@ test "a tree agrees with a set, and loses no page" (steps: Steps, probe: u8) {
       search<Link, Link>(
         file,
         top,
-        [wide_item(probe)],
+        [long_item(probe)],
         (items, _) => is_found = numbers_of(items).has(probe),
       )
     }
@@ -98,20 +94,14 @@ test "a leaf that has become thin joins a neighbor" {
   expect read_all<Record>(file, root_of(smaller)).pages.size == 3
 }
 
-// Returns a link that has the key `named`, to a new leaf. The checksums are all good.
-fn link_to(edit file: Pager, named: Record, leaf: [Record]) -> Link {
-  Link { first_key: named.key(), page: file.add(:record_leaf, Record.encode(leaf)) }
-}
-
-fn branch_of(edit file: Pager, links: [Link], height: u8 = 1) -> Root {
-  Root { page: file.add(:branch, Link.encode(links)), height }
-}
-
 test "a link whose key isn't its node's first is damage" {
   var file = new_file()
   (first_name, second_name) = each((Record(1), Record(5)), (0, 5), (2, 5), (1, 4), (1, 6))
-  links = [link_to(edit file, first_name, [1, 2]), link_to(edit file, second_name, [5, 6])]
-  root = branch_of(edit file, links)
+  links = [
+    link_to_leaf(edit file, first_name, [1, 2]),
+    link_to_leaf(edit file, second_name, [5, 6]),
+  ]
+  root = root_above(edit file, links)
 
   if (first_name, second_name) == (1, 5) {
     expect read_all<Record>(file, root).items == [1, 2, 5, 6]
@@ -122,21 +112,22 @@ test "a link whose key isn't its node's first is damage" {
 
 test "a link to a branch has to have that branch's first key too" {
   var file = new_file()
-  branch = branch_of(edit file, [link_to(edit file, 5, [5, 6])])
-  root = branch_of(edit file, [Link { first_key: Record(4).key(), page: branch.page }], height: 2)
+  branch = link_to_branch(edit file, 4, [link_to_leaf(edit file, 5, [5, 6])])
+  root = root_above(edit file, [branch], height: 2)
   expect read_all<Record>(file, root) fails Damaged.page(4)
 }
 
 test "leaves that share a record, overlap or are out of order are damage" {
   var file = new_file()
   start = each(Record(7), 6, 5, 1)
-  links = [link_to(edit file, 5, [5, 7]), link_to(edit file, start, [start, 9])]
-  root = branch_of(edit file, links)
+  links = [link_to_leaf(edit file, 5, [5, 7]), link_to_leaf(edit file, start, [start, 9])]
+  root = root_above(edit file, links)
   expect read_all<Record>(file, root) fails Damaged.page(3)
 }
 
 test "an empty node is damage" {
   var file = new_file()
-  root = branch_of(edit file, if each(true, false) { [] } else { [link_to(edit file, 1, [])] })
+  root =
+    root_above(edit file, if each(true, false) { [] } else { [link_to_leaf(edit file, 1, [])] })
   expect read_all<Record>(file, root) fails Damaged.page(2)
 }
