@@ -4,8 +4,11 @@ import os
 import re
 import subprocess
 from concurrent.futures import ThreadPoolExecutor
+from functools import partial
 from pathlib import Path
 from threading import Event
+
+from common import leave_journal, run, save_sequence
 
 README = (Path(__file__).resolve().parent.parent / "README.md").read_text()
 SECTION = re.search(r"^## Backing up and restoring\n(.*?)^## ", README, re.M | re.S)
@@ -26,30 +29,21 @@ def fails(commands):
 
 
 def kill_removal(last):
-    """Leaves the journal of a removal of the records up to `last`. That can take a few tries."""
-    shell(f"seq {last} > records")
-    for _ in range(200):
-        shell("tagindex idx add a - < records")
-        with open("records") as records:
-            removal = subprocess.Popen("tagindex idx remove a -".split(), stdin=records)
-        while removal.poll() is None and not os.path.exists("idx/journal"):
-            pass
-        removal.kill()
-        removal.wait()
-        if os.path.exists("idx/journal"):
-            return
-    raise AssertionError("no kill left a journal")
+    """Leaves the journal of a removal of the records up to `last`."""
+    records = save_sequence(last)
+    add_back = partial(run, "add", "a", "-", input_file=records)
+    leave_journal("remove", "a", "-", input_file=records, reset=add_back)
 
 
 def start_afresh(is_linked=False):
     shell("rm -rf idx idx.* backup real")
     shell("tagindex real init && ln -s real idx" if is_linked else "tagindex idx init")
-    shell("seq 2000000 | tagindex idx add a -")
+    run("add", "a", "-", input_file=save_sequence(2_000_000))
 
 
 def expect_count(count):
-    assert shell("tagindex idx find a --count") == f"{count}\n"
-    shell("tagindex idx check")
+    assert run("find", "a", "--count") == f"{count}\n"
+    run("check")
 
 
 # Neither a later change nor its journal gets into what's restored.

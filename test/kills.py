@@ -2,19 +2,13 @@
 """Kills the built program, $PROGRAM, as it drains, while other runs search and add."""
 import os
 import random
-import subprocess
 import time
 from concurrent.futures import ThreadPoolExecutor
 from threading import Event
 
-COMMAND = [os.environ["PROGRAM"], "idx"]
+from common import has_journal, kill, kill_beside_journal, run, save_input, start
+
 ROUNDS = 30
-
-
-def run(*arguments, stdin=""):
-    return subprocess.run(
-        COMMAND + list(arguments), input=stdin, text=True, stdout=subprocess.PIPE, check=True
-    ).stdout
 
 
 def lines(numbers):
@@ -22,14 +16,12 @@ def lines(numbers):
 
 
 def kill_drain(waits_for_journal):
-    drain = subprocess.Popen(COMMAND + ["drain"])
+    drain = start("drain")
     if waits_for_journal:
-        while drain.poll() is None and not os.path.exists("idx/journal"):
-            pass
+        kill_beside_journal(drain)
     else:
         time.sleep(random.uniform(0, 0.02))
-    drain.kill()
-    assert drain.wait() in (0, -9)
+        kill(drain)
 
 
 def keep_searching(expected, stop):
@@ -46,7 +38,7 @@ large = {random.getrandbits(62) for _ in range(100_000)}
 run("init")
 os.umask(0o022)
 os.chmod("idx/pages", 0o600)
-run("add", "large", "-", stdin=lines(large))
+run("add", "large", "-", input_file=save_input([lines(large)]))
 
 journals_left = 0
 with ThreadPoolExecutor(4) as pool:
@@ -54,7 +46,8 @@ with ThreadPoolExecutor(4) as pool:
         # These fit in the pending area, and are spread over most of the tree's leaves.
         added = {random.getrandbits(62) for _ in range(200)}
         removed = set(random.sample(list(large), 200))
-        run("batch", stdin="".join([f"+{n} large\n" for n in added] + [f"-{n} large\n" for n in removed]))
+        changes = [f"+{n} large\n" for n in added] + [f"-{n} large\n" for n in removed]
+        run("batch", input_file=save_input(changes))
         large = (large | added) - removed
         expected = lines(large)
 
@@ -62,7 +55,7 @@ with ThreadPoolExecutor(4) as pool:
         searchers = [pool.submit(keep_searching, expected, stop) for _ in range(2)]
         try:
             kill_drain(waits_for_journal=turn % 2 == 0)
-            journals_left += os.path.exists("idx/journal")
+            journals_left += has_journal()
             for entry in os.scandir("idx"):
                 assert entry.stat().st_mode & 0o7777 == 0o600, f"{entry.name} isn't private"
             assert run("find", "large") == expected, "a search differed after a kill"

@@ -1,12 +1,7 @@
 #!/bin/sh
 # Runs the built program, $PROGRAM, on tags with three million records, and on 200,000 small tags.
 set -eu
-
-tagindex() { "$PROGRAM" idx "$@"; }
-
-expect() {
-  [ "$1" = "$2" ] || { echo "expected '$2', but got '$1'"; exit 1; }
-}
+. "$(dirname "$0")/common.sh"
 
 # Usage: expect_sequence "SEARCH" FIRST STEP LAST
 expect_sequence() {

@@ -1,11 +1,10 @@
 #!/usr/bin/env python3
 """Keeps an index busy with the built program, $PROGRAM, and sees that nobody is left behind."""
-import os
-import subprocess
 import time
 from concurrent.futures import ThreadPoolExecutor
 
-COMMAND = [os.environ["PROGRAM"], "idx"]
+from common import run, save_sequence
+
 SECONDS = 8
 SEARCH = "find all --or odd all odd --count".split()
 WORKERS = [["add", "new", str(n)] for n in range(12)] + [SEARCH] * 3
@@ -19,14 +18,14 @@ def repeat(arguments, end):
     """Runs the command again and again, and returns when each run began and ended."""
     runs = []
     while (began := time.monotonic()) < end:
-        subprocess.run(COMMAND + arguments, stdout=subprocess.DEVNULL, check=True)
+        run(*arguments)
         runs.append((began, time.monotonic(), arguments[0]))
     return runs
 
 
-subprocess.run(COMMAND + ["init"], check=True)
+run("init")
 for tag, step in [("all", 1), ("odd", 2)]:
-    subprocess.run(f'seq 1 {step} 20000000 | "$PROGRAM" idx add {tag} -', shell=True, check=True)
+    run("add", tag, "-", input_file=save_sequence(20_000_000, step))
 
 end = time.monotonic() + SECONDS
 with ThreadPoolExecutor(len(WORKERS)) as pool:

@@ -1,9 +1,6 @@
 #!/usr/bin/env python3
 """Checks that searches by $PROGRAM take about as long with thousands of tags as with a few."""
-import os
-import subprocess
-
-COMMAND = [os.environ["PROGRAM"], "idx"]
+from common import measure, run, save_input
 
 # Each record has one tag out of many, and one out of few. They're so far apart that each of the
 # many tags has more than one leaf.
@@ -12,20 +9,14 @@ MANY = [f"many{n}" for n in range(8000)]
 FEW = [f"few{n}" for n in range(20)]
 
 
-def add(tags):
-    batch = subprocess.Popen(COMMAND + ["batch"], stdin=subprocess.PIPE, text=True)
+def batch_for(tags):
     for at, tag in enumerate(tags):
-        batch.stdin.write("".join([f"+{record} {tag}\n" for record in RECORDS[at :: len(tags)]]))
-    batch.stdin.close()
-    assert batch.wait() == 0
+        yield "".join([f"+{record} {tag}\n" for record in RECORDS[at :: len(tags)]])
 
 
 def find(terms):
     """Returns what the search prints, and the processor time that it takes."""
-    search = subprocess.Popen(COMMAND + ["find"] + terms, stdout=subprocess.PIPE)
-    output = search.stdout.read()
-    _, status, usage = os.wait4(search.pid, 0)
-    assert status == 0
+    output, usage = measure("find", *terms)
     return output, usage.ru_utime
 
 
@@ -37,9 +28,9 @@ def none_of(tags):
     return [f"--not={tag}" for tag in tags]
 
 
-subprocess.run(COMMAND + ["init"], check=True)
+run("init")
 for tags in [["all"], FEW, MANY]:
-    add(tags)
+    run("batch", input_file=save_input(batch_for(tags)))
 
 # Each of these has the same answer with either set of tags.
 SEARCHES = {
