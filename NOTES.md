@@ -22,7 +22,8 @@
    What can't be seen from the folder, as listed below, doesn't count as damage.
 10. The journal's permission bits are never wider than those of `pages`.
 11. Input whose last line is unfinished changes nothing, even with `--skip-bad`.
-12. A line that `batch --skip-bad` skips has no effect: the index ends up as if it hadn't been there.
+12. A line that `batch --skip-bad` skips has no effect: the index ends up as if it hadn't been
+    there.
 13. A command waits in silence. So when `batch --skip-bad` succeeds, its standard error holds only
     its reports of skipped lines, and the number that it prints is the number of those.
 

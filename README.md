@@ -1,12 +1,15 @@
 # tagindex
 
-An index from tags to record numbers, kept in files and changed in place. Each tag's list is stored
-in the form that suits its size. New changes wait in a small pending area, and are drained into
-place under a journal.
+tagindex is a command-line tool that remembers which records have which tags, and finds the records
+that have the tags you ask for. A record is just a number, such as the id of a photo in your own
+database. A tag may belong to three records or to three million. The index is kept in a folder,
+several commands can use it at once, and a change is made completely or not at all, even if the
+power fails.
 
-## Using it
-Build it with `stet build -o tagindex`, and put that on your PATH. The first argument is the
-index's folder.
+## Getting started
+Build the program with `stet build -o tagindex`, and put it on your PATH. Its first argument is the
+index's folder. This example makes an index, tags some photos, and finds those that have all of
+three tags:
 
     $ tagindex idx init
     $ seq 3000000 | tagindex idx add photo -
@@ -18,6 +21,10 @@ index's folder.
     $ tagindex idx find photo outdoors sunset
     8
     22
+
+Small changes wait in a pending area until they're drained into place, but a search sees them at
+once. `show` says how each tag is stored and what's pending, and `check` looks for damage:
+
     $ tagindex idx show
     golden hour: nothing stored; pending +1 -0
     outdoors: packed page, 500 records
@@ -26,6 +33,7 @@ index's folder.
     $ tagindex idx check
     ok: stored tags 3, pending changes 3, pages 746, free pages 0
 
+## Commands
 | Command | What it does |
 |-|-|
 | `init` | Makes an empty index, unless there is one |
@@ -47,23 +55,6 @@ is taken as whole. If its writer might die, save it to a file first.
 
 There's no repair command. Restore a damaged index from a backup, as below, or build it again.
 If `pages` is cut short, every command reports that, and leaves the files as they are.
-
-## Skipping bad lines
-A batch stops at its first bad line, and changes nothing. With `--skip-bad`, it reports each bad
-line on standard error and goes on. It makes the good lines as one change, prints how many it
-skipped, and exits with 0, even if that was all of them. Empty lines don't count as skipped.
-
-    $ printf '+1 cat\n+x cat\n\n+2 cat\n+3\n' > export.txt
-    $ tagindex idx batch --skip-bad < export.txt 2> bad.txt
-    skipped 2
-    $ cat bad.txt
-    tagindex: line 2: a record is a whole number from 0 to 18446744073709551615
-    tagindex: line 5: expected +RECORD TAG or -RECORD TAG
-
-If the command succeeds, its standard error holds only those reports. If it fails, it prints no
-count, and its message comes after them. It fails, and changes nothing, if a report can't be written
-or if the last line has no newline. That line is never skipped, since the input may have been cut
-short. If you know that it's whole, add the newline.
 
 ## Searching
 This asks for the highest 50 records that are (cat or dog) and (2025 or 2026) and not hidden:
@@ -108,16 +99,25 @@ For the next page, pass the last record that was printed as `--after`, or with `
 
 Each page is a search of its own, so it sees the changes that were made since the one before.
 
-A search reads the group that has the fewest records, from one bound until it reaches the other or
-its limit. Of the other lists, it only reads the leaves that could match. So any 50 records in a row
-from a tag with 30 million take about a millisecond and 1 MB of memory. Counting them all takes
-0.15 s and the same memory. A search that lists records holds 8 bytes for each until it's done, so
-it prints nothing if it meets damage, and can be piped into a change to the same index.
+A search prints nothing until it has its whole answer. So it prints no records if it meets damage,
+and it can be piped into a change to the same index.
 
-A search may have thousands of tags. Its time follows the records and the tags that it reads, and
-not their product. On 50 million records, an `--or` or a `--not` of 15,000 tags takes about 4 s and
-240 MB to count. Reading the command line is apart from that, and comes before the search joins the
-line. Its time grows with the square of the options, from 0.3 s for 15,000 to about 8 s for 60,000.
+## Skipping bad lines
+A batch stops at its first bad line, and changes nothing. With `--skip-bad`, it reports each bad
+line on standard error and goes on. It makes the good lines as one change, prints how many it
+skipped, and exits with 0, even if that was all of them. Empty lines don't count as skipped.
+
+    $ printf '+1 cat\n+x cat\n\n+2 cat\n+3\n' > export.txt
+    $ tagindex idx batch --skip-bad < export.txt 2> bad.txt
+    skipped 2
+    $ cat bad.txt
+    tagindex: line 2: a record is a whole number from 0 to 18446744073709551615
+    tagindex: line 5: expected +RECORD TAG or -RECORD TAG
+
+If the command succeeds, its standard error holds only those reports. If it fails, it prints no
+count, and its message comes after them. It fails, and changes nothing, if a report can't be written
+or if the last line has no newline. That line is never skipped, since the input may have been cut
+short. If you know that it's whole, add the newline.
 
 ## Commands at the same time
 Commands act as if they took turns. Each joins a line once it has read all of its input, and leaves
@@ -131,9 +131,8 @@ it before it prints its answer. Here `show` and `check` count as searches, and `
 - A command waits in silence, however long it takes. It notices its turn within a few milliseconds
   after a short wait, and within about 32 ms after a long one.
 
-With twelve workers adding and three running a search of 0.4 s, no command took over 1.3 s. The
-order is only kept among commands of this release on one machine. Earlier releases are still kept
-apart from them, but don't stand in line.
+The order is only kept among commands of this release on one machine. Earlier releases are still
+kept apart from them, but don't stand in line.
 
 ## Backing up and restoring
 A backup is a copy of the index's whole folder, with any journal, in a new folder. Here `flock`
@@ -163,11 +162,8 @@ old one. Before the next restore, remove `idx.old`, and any `idx.new` that a fai
 If `idx` was a symbolic link, it's now a folder, and `idx.old` is the link.
 
 ## How it's stored
-The file `pages` is made of checksummed pages of 4,096 bytes: a header, the pending area, a B+tree
-of the tags, and their lists. A list is packed as the gaps between its records, which take from one
-to ten bytes each. A page's checksum includes its version, which is the number of the commit that
-wrote it. Each index numbers its commits from a random start. A ledger, whose top is in the header,
-says which version each page has to have.
+Each tag's list of records is stored in the form that suits its size. A list is packed as the gaps
+between its records, which take from one to ten bytes each.
 
 | Form | A list moves up from it | A list comes back to it |
 |-|-|-|
@@ -175,82 +171,88 @@ says which version each page has to have.
 | Its own packed page | above 4,088 packed bytes | at 2,044 packed bytes |
 | A B+tree of packed pages | | |
 
+The file `pages` is made of checksummed pages of 4,096 bytes: a header, the pending area, a B+tree
+of the tags, and their lists. A page's checksum includes its version, which is the number of the
+commit that wrote it. Each index numbers its commits from a random start. A ledger, whose top is in
+the header, says which version each page has to have.
+
 A change saves its new pages in the file `journal`, overwrites the old ones, and removes the
 journal. If it's interrupted, searches read through the journal, and the next change finishes it.
 So never delete a journal. A journal is made with no permission bit that `pages` lacks, so
 `chmod 600 idx/pages` keeps later ones private. It doesn't take the group or the ACL of `pages`. If
 that matters, restrict the folder.
 
-Adding three million records to a tag takes under half a second and about 100 MB of memory, and
-they take 3 MB on disk if they're consecutive. Finishing an interrupted change takes far less memory
-than making it, since the journal is checked and then copied a page at a time. That's 13 MB for a
-batch that took 826 MB.
+## Time and memory
+These figures were measured by hand, and aren't promises.
+- Adding three million records to a tag takes under half a second and about 100 MB of memory. They
+  take 3 MB on disk if they're consecutive.
+- A search reads the group that has the fewest records, from one bound until it reaches the other or
+  its limit. Of the other lists, it only reads the leaves that could match. So any 50 records in a
+  row from a tag with 30 million take about a millisecond and 1 MB of memory. Counting them all
+  takes 0.15 s and the same memory. A search that lists records holds 8 bytes for each.
+- A search may have thousands of tags. On 50 million records, an `--or` or a `--not` of 15,000 tags
+  takes about 4 s and 240 MB to count.
+- Reading the command line is apart from that, and comes before the search joins the line. Its time
+  grows with the square of the options, from 0.3 s for 15,000 to about 8 s for 60,000.
+- With twelve workers adding and three running a search of 0.4 s, no command took over 1.3 s.
+- Finishing an interrupted change takes far less memory than making it, since the journal is checked
+  and then copied a page at a time. That's 13 MB for a batch that took 826 MB.
 
 ## What's proved
-The proofs cover single steps of a command, and the order of some of them. These are only tested:
-that a command succeeds when it should, reading the command line and the lines of input, and that
-the files give back what was put in them.
+`stet prove` shows that the statements in this section hold for every input. They're about single
+steps of a command, and the order of some of those steps. No command is proved right from its input
+to its output, and "What's only tested" below lists the gaps.
 
 **Searches**
-- A search finds exactly the records within its bounds that have a tag of every group and no `--not`
-  tag, with the pending changes counted, in the order that was asked for and without repeats. With a
-  limit, it finds just the first of those. Its count is the number of records that it would list.
-- If nothing changes between them, the pages of a search join up into exactly its whole answer, in
-  either direction and with any limit above 0.
-- Both of those suppose that each tag's list and the pending changes are found and read correctly.
-  That's only tested, as is printing the answer.
+- If each tag's list and the pending changes are found and read correctly, a search finds exactly
+  the records within its bounds that have a tag of every group and no `--not` tag. It counts the
+  pending changes, keeps the order that was asked for and repeats nothing. With a limit, it finds
+  just the first of those records. Its count is the number of records that it would list.
+- On the same condition, and if nothing changes between them, the pages of a search join up into
+  exactly its whole answer, in either direction and with any limit above 0.
 - A search opens the index once, and looks up the tags that it was given.
 
 **Changes**
-
-It's only tested that each step here hands all of its changes to the next. So it isn't proved that
-every change you give, or every good line of a batch, ends up in the index.
-- A batch's changes to a tag come to the same as making them one at a time.
+- Merging a batch's changes to a tag comes to the same as making them one at a time.
 - Adding changes to the pending area comes to the same as making them after those that were
   waiting, and leaves other tags alone. What's saved as that area fits on its page.
-- Applying two runs of changes to a list in turn gives the same list as merging them first. That a
-  drain stores that list, and so doesn't change a search, is only tested.
+- Applying two runs of changes to a list in turn gives the same list as merging them first.
 - A change or a drain commits at most once, and only succeeds if its commit does. It first saves or
   drains the pending area, unless it's a drain with nothing to do.
 
 **Bad lines in a batch**
 - A line that's found to be bad adds nothing to the batch.
-- Without `--skip-bad`, the change isn't made after a bad line. With it, the change is only made
+- Without `--skip-bad`, the change isn't made after such a line. With it, the change is only made
   once a report has been written for each.
 - `batch --skip-bad` only prints its count after the change is made. If it succeeds, its standard
   output is just `skipped` and the number of those reports.
 - Only those reports, the message of a failure and the library's locks can write to standard error,
-  and no lock is asked to wait without end. That a lock is silent otherwise is only tested.
-- Which lines are bad, and what the reports say, are only tested.
+  and no lock is asked to wait without end.
 
 **Files**
 - Only the journal's code overwrites pages or removes a file. A change only overwrites pages once
-  its journal is saved. That the journal holds the right pages, and is never removed too early, is
-  only tested.
+  its journal is saved.
 - A command opens the index's folder once, and reads and writes only through that. So it never
   touches another index that takes the folder's name.
-- A command only asks for the lock on `pages` after it has waited in line. That the line keeps its
-  order is only tested.
+- A command only asks for the lock on `pages` after it has waited in line.
 - A packed list reads back as it was, and takes the bytes that were worked out for it. What's put on
   a page reads back from that page.
 - On a page of tags that's in order, a lookup gives the right entry. Changing some of its tags keeps
-  the other entries, and the order. Finding the right page is only tested.
-- A journal is saved with no permission beyond those that were just read from a file. That this file
-  is `pages`, and that the journal really gets no more, is only tested.
+  the other entries, and the order.
+- A journal's save asks for no permission beyond those that were just read from a file.
 
 **Forms**
 - The rule that picks a form keeps to the limits above, for any record numbers. Adding and removing
   one record, however often, changes the form at most once. A list that has left a form only goes
   back after more than 16 records are added or removed.
 - A changed list always gets the form that the rule picks. For a long tree this goes by the count
-  that's kept beside the tag. That the count is right is only tested.
+  that's kept beside the tag.
 
 **Damage**
-- No page passes its checksum as two different versions. That the ledger has each page's latest
-  version is only tested.
+- No page passes its checksum as two different versions.
 - An index only opens if its file has all the pages that its header counts, or, beside a journal,
   all those that it had before that change. Resizing the file never pads it beyond the length that
-  was last seen. That a refused command writes nothing is only tested.
+  was last seen.
 
 ## What's checked as it runs
 - Every page that's read has to have the right checksum, number, kind and version.
@@ -265,29 +267,54 @@ every change you give, or every good line of a batch, ends up in the index.
 NOTES.md says what these can't see.
 
 ## What's only tested
-- That trees, the ledger and the saved pending area give back what was put in them, and that whole
-  commands are right, from their input to what they print. These are compared with plain sets and
-  maps on generated runs, tried at each limit, and run on three million records.
-- That a change is all or nothing, and that searches don't notice a drain. A kill, a power cut and
-  a failing disk are simulated at each file operation, in `add`, `remove`, `batch` and `drain`, also
-  while the tree of tags splits and merges. The built program is killed as it drains.
-- That a killed change is finished within the memory that it took, by any kind of change, and that a
-  journal from an earlier release is finished too.
-- That none of those faults makes a sound file count as cut short, or leaves a file with a
-  permission that `pages` lacks.
-- That `batch --skip-bad` leaves the same files as a batch of just its good lines, on generated
-  input. It's also run on two million lines.
-- That input that's cut at any byte within a line changes nothing.
-- That commands that run at once act as if they took turns. So a search sees a record that's moving
+`stet test --scripts` checks the statements in this section on examples, generated inputs and
+simulated faults. None of them is proved.
+
+**Whole commands**
+- A command succeeds when it should, reads its command line and its input rightly, and prints the
+  answer that it found. Commands are compared with plain sets on generated runs, tried at each
+  limit, and run on three million records.
+- Each step hands all of its changes to the next, so that every change you give, and every good line
+  of a batch, ends up in the index.
+- The examples on this page run as shown. So do the steps for backing up and restoring, also after a
+  kill and while the index is being changed.
+
+**Searches**
+- A search finds the right page of tags, and reads each list and the pending changes correctly.
+- A search skips what's outside its bounds, stops soon after its limit, and only reads the leaves
+  that could match of a longer group or a `--not` tag.
+- A search with 8,000 tags takes little longer than one of the same records with 20.
+
+**Input**
+- The right lines count as bad, and their reports say why. `batch --skip-bad` leaves the same files
+  as a batch of just its good lines. It's also run on two million lines.
+- Input that's cut at any byte within a line changes nothing.
+
+**Files**
+- Trees, the ledger and the saved pending area give back what was put in them. The count beside
+  each tag is right, and the ledger has each page's latest version.
+- A drain stores the list that its changes give, and so doesn't change a search.
+- The journal's permissions come from `pages`, and it really gets no more than those.
+- A file from before pages had versions can still be searched and changed.
+- Damage is reported: a flipped bit or an older copy of each page, a file that's cut short or partly
+  restored, an older journal, a page or a journal from another index, and sound pages that form a
+  misordered tree or a looping free list. A command that refuses a cut file writes nothing.
+
+**Crashes**
+- A change is all or nothing, because its journal holds the right pages and is never removed too
+  early. A kill, a power cut and a failing disk are simulated at each file operation, in `add`,
+  `remove`, `batch` and `drain`, also while the tree of tags splits and merges. The built program is
+  killed as it drains.
+- None of those faults makes a sound file count as cut short, or leaves a file with a permission
+  that `pages` lacks.
+- A killed change is finished within the memory that it took, by any kind of change. A journal from
+  an earlier release is finished too.
+
+**Waiting**
+- Commands that run at once act as if they took turns. So a search sees a record that's moving
   between tags as of one moment.
-- That waiting commands go in the order that they came, even if some are killed. The built program
-  is also run by fifteen workers at once.
-- That a search skips what's outside its bounds, stops soon after its limit, and only reads the
-  leaves that could match of a longer group or a `--not` tag. Time and memory were measured by hand.
-- That a search with 8,000 tags takes little longer than one of the same records with 20.
-- That damage is reported: a flipped bit or an older copy of each page, a file that's cut short or
-  partly restored, an older journal, a page or a journal from another index, and sound pages that
-  form a misordered tree or a looping free list.
-- That a file from before pages had versions can still be searched and changed.
-- That the steps above for backing up and restoring work as shown, also after a kill and while the
-  index is being changed.
+- Waiting commands go in the order that they came, even if some are killed, and they wait in
+  silence. The built program is also run by fifteen workers at once.
+
+No test has a real power cut, a second user, a read-only or network file system, or a file of over
+500 GB.

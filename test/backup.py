@@ -1,23 +1,18 @@
 #!/usr/bin/env python3
 """Follows README.md's steps for backing up and restoring, with the built program, $PROGRAM."""
-import os
 import re
 import subprocess
 from concurrent.futures import ThreadPoolExecutor
 from functools import partial
-from pathlib import Path
 from threading import Event
 
-from common import leave_journal, run, save_sequence
+from common import README, leave_journal, put_on_path, run, save_sequence
 
-README = (Path(__file__).resolve().parent.parent / "README.md").read_text()
-SECTION = re.search(r"^## Backing up and restoring\n(.*?)^## ", README, re.M | re.S)
+SECTION = re.search(r"^## Backing up and restoring\n(.*?)^## ", README.read_text(), re.M | re.S)
 assert SECTION, "README.md has no steps for backing up and restoring"
 BACK_UP, RESTORE = re.findall(r"(?:^    .*\n)+", SECTION[1], re.M)
 
-os.mkdir("bin")
-os.symlink(os.environ["PROGRAM"], "bin/tagindex")
-os.environ["PATH"] = f"{os.path.abspath('bin')}:{os.environ['PATH']}"
+put_on_path()
 
 
 def shell(commands):

@@ -1,6 +1,16 @@
 """What the Python scripts share. They run the built program, $PROGRAM, on the index in "idx"."""
 import os
 import subprocess
+from pathlib import Path
+
+README = Path(__file__).resolve().parent.parent / "README.md"
+
+
+def put_on_path():
+    """Lets a shell run the program as `tagindex`, as README.md does."""
+    os.mkdir("bin")
+    os.symlink(os.environ["PROGRAM"], "bin/tagindex")
+    os.environ["PATH"] = f"{os.path.abspath('bin')}:{os.environ['PATH']}"
 
 
 def start(*arguments, input_file=os.devnull):
